@@ -1,0 +1,17 @@
+# Notes
+
+## Open questions
+- **Should the work be saved?** The brief doesn't say, so the program writes no file. It prints the new passage when it ends, and she can paste that back in. Locks aren't kept.
+- **Does a lock stop her own typing too?** The brief only binds suggestions. Here a locked word can't be changed by any edit until she unlocks it, so a held Backspace stops at it.
+- **How near is "near the end"?** Here it's 24 letters left, or fewer.
+
+## Rules that must always hold
+1. For every letter, the number I've used plus the number remaining is the number in the original. If I use too many, I'm shown the overdraft.
+2. The letters that haven't faded from the original are exactly the ones I have left.
+3. A suggested ending uses up my remaining letters exactly.
+4. No suggestion changes a word that I've locked, splits it, or joins anything to it.
+5. No suggestion spends a letter that I don't have.
+6. I'm told that I've finished only when the two passages have exactly the same letters.
+7. I don't lose my writing: an edit can be undone, and the passage is printed when the program ends.
+
+## Other rules
