@@ -15,3 +15,5 @@
 7. I don't lose my writing: an edit can be undone, and the passage is printed when the program ends.
 
 ## Other rules
+- Case and accents are ignored, so É spends an e. A letter of any other alphabet, or one like ø or ß, is counted as itself. Typeset ligatures such as ﬁ are spelled out. Everything else is free.
+- The first copies of a letter fade from the original, and the last copies in the new passage are the overdraft.

@@ -1,0 +1,62 @@
+// Which characters are letters, and which of them count as the same one.
+import unicode
+
+// A letter as it's counted: in lower case, and without its accents.
+pub type Letter = Char
+
+// Returns the letter that this character spends, or none if the character is free.
+pub fn letter_of(char: Char) -> Letter? {
+  if Int(char) < 128 {
+    return if char is 'a'..='z' | 'A'..='Z' { char.lower_ascii() } else { none }
+  }
+
+  // Unicode classes one of the apostrophes as a letter.
+  if is_apostrophe(char) or not unicode.is_letter(char) { return none }
+  unicode.fold_char(without_accents(char))
+}
+
+fn without_accents(char: Char) -> Char {
+  parts = unicode.nfd("{char}").char_list()
+
+  // A Hangul syllable comes apart into several letters, and has to stay whole.
+  if parts.count(part => unicode.is_letter(part)) == 1 { parts[0] } else { char }
+}
+
+pub fn letters_in(text: [Char]) -> List<Letter> { text.filter_map(char => letter_of(char)) }
+
+pub spec fn occurrences(text: [Char], letter: Letter) -> Int {
+  text.count(char => letter_of(char) == letter)
+}
+
+pub fn is_apostrophe(char: Char) -> Bool { char is '\'' | '’' | 'ʼ' }
+
+// Returns whether this is drawn on the character before it, as a separate accent is.
+pub fn is_mark(char: Char) -> Bool { Int(char) >= 128 and unicode.char_width(char) == 0 }
+
+// A word is a run of these characters, so "don't" is one word and "well-read" is two.
+pub fn is_word_part(char: Char) -> Bool {
+  letter_of(char) is not none or is_apostrophe(char) or is_mark(char)
+}
+
+// Returns typed, pasted or loaded text in the form that the editor keeps. Every line ends in LF,
+// and there are no other control characters. Ligatures from typeset text are spelled out.
+pub fn clean(text: Str) -> List<Char> {
+  var chars = List<Char>()
+  for char in unicode.nfc(text.replace("\r\n", "\n")).chars {
+    match char {
+      '\n' | '\r' | '\u{2028}' | '\u{2029}' => chars.push('\n')
+      '\u{fb00}'..='\u{fb06}' => chars.append(unicode.nfkc("{char}").char_list())
+      '\t' | '\u{b}' | '\u{c}' | '\u{85}' | '\u{a0}' => chars.push(' ')
+      '\u{ad}' | '\u{200b}' | '\u{feff}' => {}  // These can't be seen.
+      else => if not char.is_unsafe_to_print() { chars.push(char) }
+    }
+  }
+
+  chars
+}
+
+pub fn text_of(chars: [Char]) -> Text {
+  var text = ""
+  for char in chars { text.push_char(char) }
+  text
+}
