@@ -17,3 +17,4 @@
 ## Other rules
 - Case and accents are ignored, so É spends an e. A letter of any other alphabet, or one like ø or ß, is counted as itself. Typeset ligatures such as ﬁ are spelled out. Everything else is free.
 - The first copies of a letter fade from the original, and the last copies in the new passage are the overdraft.
+- A word is a run of letters and apostrophes, so "don't" is one and "well-read" is two.

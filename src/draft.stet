@@ -1,0 +1,145 @@
+// A passage that's being written, with its cursor and its locked words.
+import ./letters { is_mark, is_word_part }
+
+// The first character of a locked word is marked apart from the rest, so that the locked cells by
+// themselves say where each locked word begins.
+pub type Lock = free | starts | continues
+
+pub data Cell { char: Char, lock: Lock = :free }
+
+pub fn Cell.is_locked(self) -> Bool { @lock != :free }
+
+// The cells from `start` up to `end`.
+pub data Span { start: Size, end: Size } where start <= end
+
+pub type Draft { pub readonly cells: List<Cell> = [], pub readonly cursor: Size = 0 }
+  where cursor <= cells.size
+  // A lock covers a whole word, and nothing else.
+  claim every at in 0..@cells.size { may_follow(cell_before(@cells, at), @cells[at]) }
+
+// The start of the passage is like a space.
+fn cell_before(cells: [Cell], at: Size) -> Cell {
+  if at == 0 { Cell { char: ' ' } } else { cells[at - 1] }
+}
+
+fn may_follow(left: Cell, right: Cell) -> Bool {
+  match right.lock {
+    :free => not (left.is_locked() and is_word_part(right.char))
+    :starts => not is_word_part(left.char) and is_word_part(right.char)
+    :continues => left.is_locked() and is_word_part(right.char)
+  }
+}
+
+// Returns whether two drafts have the same locked words, in the same order.
+pub spec fn has_same_locks(a: Draft, b: Draft) -> Bool {
+  a.cells.filter(cell => cell.is_locked()) == b.cells.filter(cell => cell.is_locked())
+}
+
+// Returns a draft that has no locks, with the cursor at its end.
+pub fn Draft.new(text: [Char]) -> Draft { Draft { cells: free_cells(text), cursor: text.size } }
+
+fn free_cells(text: [Char]) -> List<Cell> { text.map(char => Cell { char }) }
+
+pub fn Draft.chars(self) -> List<Char> { @cells.map(cell => cell.char) }
+
+pub fn Draft.chars_in(self, span: Span) -> List<Char> {
+  @cells[span.start..span.end].map(cell => cell.char)
+}
+
+// Puts `text` in place of a span, and the cursor after it. Returns false if that would change a
+// locked word, split it or join something to it. Every change to the text is made here.
+pub fn Draft.replace(edit self, span: Span, text: [Char]) -> Bool {
+  require span.end <= @cells.size
+  claim has_same_locks(self, old self)
+  claim if result {
+    @cells == (old @cells)[..span.start] + free_cells(text) + (old @cells)[span.end..]
+  } else {
+    self == old self
+  }
+
+  // Only a lock in the span, or right beside it, can stop an edit.
+  claim result or any at, cell in @cells { span.start - 1 <= at <= span.end and cell.is_locked() }
+
+  if @cells[span.start..span.end].any(cell => cell.is_locked()) { return false }
+
+  cells = @cells[..span.start] + free_cells(text) + @cells[span.end..]
+  cursor = span.start + text.size
+  if not is_sound_at(cells, span.start) or not is_sound_at(cells, cursor) { return false }
+
+  self = Draft { cells, cursor }
+  true
+}
+
+fn is_sound_at(cells: [Cell], seam: Size) -> Bool {
+  seam == cells.size or may_follow(cell_before(cells, seam), cells[seam])
+}
+
+// Locks or unlocks the word that the cursor is in or just after. Returns false if there isn't one.
+pub fn Draft.toggle_lock(edit self) -> Bool {
+  claim @chars() == (old self).chars()
+
+  word = @word_at(@cursor)
+  if word.start == word.end { return false }
+
+  was_locked = @cells[word.start].is_locked()
+  @cells = List.filled_by(@cells.size, at => {
+    lock: Lock = if was_locked { :free } else if at == word.start { :starts } else { :continues }
+    if word.start <= at < word.end { Cell { ..@cells[at], lock } } else { @cells[at] }
+  })
+
+  true
+}
+
+// Returns the word that touches this position, which is an empty span if none does.
+pub fn Draft.word_at(self, position: Size) -> Span {
+  require position <= @cells.size
+  claim result.start <= position <= result.end <= @cells.size
+  claim every at in result.start..result.end { is_word_part(@cells[at].char) }
+  claim result.start == 0 or not is_word_part(@cells[result.start - 1].char)
+  claim result.end == @cells.size or not is_word_part(@cells[result.end].char)
+
+  var start = position, end = position
+  while start > 0 and is_word_part(@cells[start - 1].char) { start -= 1 }
+  while end < @cells.size and is_word_part(@cells[end].char) { end += 1 }
+  Span { start, end }
+}
+
+pub fn Draft.move_to(edit self, position: Size) {
+  require position <= @cells.size
+  claim @cells == old @cells
+
+  @cursor = position
+}
+
+pub type Motion = left | right | word_left | word_right | start | end
+
+// Returns where this motion would take the cursor. It never stops between a character and a mark
+// that's drawn on it.
+pub fn Draft.destination(self, motion: Motion) -> Size {
+  claim result <= @cells.size
+
+  var at = @cursor
+  match motion {
+    :left => {
+      while at > 0 and is_mark(@cells[at - 1].char) { at -= 1 }
+      if at > 0 { at -= 1 }
+    }
+    :right => {
+      if at < @cells.size { at += 1 }
+      while at < @cells.size and is_mark(@cells[at].char) { at += 1 }
+    }
+    :word_left => {
+      while at > 0 and not is_word_part(@cells[at - 1].char) { at -= 1 }
+      at = @word_at(at).start
+      while at > 0 and at < @cells.size and is_mark(@cells[at].char) { at -= 1 }
+    }
+    :word_right => {
+      while at < @cells.size and not is_word_part(@cells[at].char) { at += 1 }
+      at = @word_at(at).end
+    }
+    :start => at = 0
+    :end => at = @cells.size
+  }
+
+  at
+}

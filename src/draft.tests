@@ -1,0 +1,68 @@
+import ./fixtures { draft_of, marked }
+import ./letters { clean }
+
+// Returns the draft after the edit, or none if it's refused.
+fn edited(text: Str, start: Size, end: Size, inserted: Str) -> Text? {
+  var draft = draft_of(text)
+  if draft.replace(Span { start, end }, clean(inserted)) { marked(draft) } else { none }
+}
+
+test "text is inserted, replaced and deleted around a lock" {
+  expect edited("a [cat] sat", 0, 1, "the") == "the [cat] sat"
+  expect edited("a [cat] sat", 5, 5, ", yes,") == "a [cat], yes, sat"
+  expect edited("a [cat] sat", 5, 9, "") == "a [cat]"
+  expect edited("[cat]", 0, 0, "my ") == "my [cat]"
+}
+
+test "a locked word can't be changed or split" {
+  expect edited("a [cat] sat", 3, 4, "o") is none
+  expect edited("a [cat] sat", 0, 9, "") is none
+  expect edited("a [cat] sat", 3, 3, each(" ", "r")) is none
+}
+
+test "nothing can be joined to a locked word" {
+  expect edited("a [cat] sat", 5, 5, each("s", "'s", "\u{301}")) is none
+  expect edited("a [cat] sat", 2, 2, "s") is none
+  expect edited("a [cat] sat", 1, 2, "") is none
+  expect edited("[a] [cat]", 1, 2, "") is none
+}
+
+test "a lock goes on and off the whole word at the cursor" {
+  var draft = draft_of("I don't know")
+  draft.move_to(each(2..=7))
+  expect draft.toggle_lock() and marked(draft) == "I [don't] know"
+  expect draft.toggle_lock() and marked(draft) == "I don't know"
+}
+
+test "there's nothing to lock away from a word" {
+  var draft = draft_of(each("", "so, "))
+  expect not draft.toggle_lock()
+}
+
+test "the cursor moves by characters and words, and stops at the ends" {
+  var draft = draft_of("one, tw\u{332}o")
+  expect draft.destination(:right) == 9 and draft.destination(:word_left) == 5
+  draft.move_to(8)
+  expect draft.destination(:left) == 6
+  draft.move_to(6)
+  expect draft.destination(:right) == 8
+  draft.move_to(0)
+  expect draft.destination(:left) == 0 and draft.destination(:word_right) == 3
+}
+
+type Position = Int where 0 <= it <= 16
+type Piece = Int where 0 <= it < 6
+
+fn locked_words(draft: Draft) -> List<Text> {
+  marked(draft).split_in(ascii_set(" ,")).filter(word => word.has('[')).map(word => "{word}")
+}
+
+test "no edits change the locked words" (edits: List<(Position, Position, Piece)>) {
+  var draft = draft_of("[a] cat [won't] [sit], ok")
+  for (a, b, piece) in edits {
+    if max(a, b) > draft.cells.size { continue }
+    span = Span { start: min(a, b), end: max(a, b) }
+    _ = draft.replace(span, clean(["", " ", "x", "'", "x y", ", "][piece]))
+    expect locked_words(draft) == ["[a]", "[won't]", "[sit]"]
+  }
+}
