@@ -1,0 +1,60 @@
+// Wraps a passage into rows, and finds where each of its positions is on the screen.
+import unicode
+import ./draft { Span }
+
+pub type Layout { text: List<Char>, pub readonly rows: List<Span> }
+
+// Breaks rows after a space where it can. The last column is kept for a space or the cursor.
+pub fn Layout.new(take text: List<Char>, columns: Size) -> Layout {
+  var rows = List<Span>(), start = 0, word_start = 0, width = 0
+  for at, char in text {
+    is_break = char is ' ' | '\n'
+    while not is_break and at > start and width + unicode.char_width(char) >= columns {
+      end = if word_start > start { word_start } else { at }
+      rows.push(Span { start, end })
+      start = end
+      width = width_of(text[start..at])
+    }
+
+    width += unicode.char_width(char)
+    if is_break { word_start = at + 1 }
+    if char == '\n' or (char == ' ' and width >= columns) {
+      rows.push(Span { start, end: at + 1 })
+      start = at + 1
+      width = 0
+    }
+  }
+
+  rows.push(Span { start, end: text.size })
+  Layout { text, rows }
+}
+
+fn width_of(text: [Char]) -> Int { text.sum(char => unicode.char_width(char)) }
+
+// Returns the column and row of a position in the text.
+pub fn Layout.place_of(self, position: Size) -> (Int, Int) {
+  row = @rows.partition_point(span => span.start <= position) - 1
+  (width_of(@text[@rows[row].start..position]), row)
+}
+
+// Returns the position that's nearest to a column and row, which may be outside the text.
+pub fn Layout.position_at(self, column: Int, row: Int) -> Size {
+  if row < 0 { return 0 }
+  span = @rows.get(row) else return @text.size
+
+  var width = 0
+  for at in span.start..span.end {
+    width += unicode.char_width(@text[at])
+    if width > column { return at }
+  }
+
+  // The end of any other row is the start of the next.
+  if row == @rows.size - 1 { span.end } else { span.end - 1 }
+}
+
+// Returns the first row to show in a window of this height, so that the position is near its
+// middle.
+pub fn Layout.first_row_around(self, position: Size, height: Size) -> Size {
+  (_, row) = @place_of(position)
+  max(min(row - height / 2, @rows.size - height), 0)
+}
