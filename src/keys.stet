@@ -1,0 +1,66 @@
+// What each key does.
+import extra/term_ui as ui
+import extra/tui { Event }
+import ./app { App }
+import ./editor { Command }
+import ./layout { Layout }
+import ./letters { clean }
+
+const sample_passage = "It is a truth universally acknowledged, that a single man in possession of "
+  + "a good fortune, must be in want of a wife."
+
+// Returns false if the event means nothing here. `columns` is the width that passages wrap at.
+pub fn handle(edit state: App, event: Event, columns: Size) -> Bool {
+  if event is not :key(..) | :paste(_) { return false }
+  state.notice = none
+
+  match (state.stage, event) {
+    (_, :key(:char('q'), :ctrl)) => ui.quit()
+    (:pasting, :key(:enter, :plain)) => state.start_writing()
+    (:pasting, :key(:tab, :plain)) if state.original.draft.cells.is_empty() => {
+      state.perform(:insert(clean(sample_passage)))
+    }
+    (:writing, :key(:char('o'), :ctrl)) => state.edit_original()
+    (:writing, :key(:char('k'), :ctrl)) => state.perform(:toggle_lock)
+    else => {
+      command = editing_command(event) else row_motion(state, event, columns) else return false
+      state.perform(command)
+    }
+  }
+
+  true
+}
+
+fn editing_command(event: Event) -> Command? {
+  match event {
+    :paste(text) => :insert(clean(text))
+    :key(:char(char), :plain) => :insert(clean("{char}"))
+    :key(:enter, :plain | :alt) | :key(:char('j'), :ctrl) => :insert(['\n'])
+    :key(:backspace, :plain) | :key(:char('h'), :ctrl) => :erase(:left)
+    :key(:backspace, :alt | :ctrl) | :key(:char('w'), :ctrl) => :erase(:word_left)
+    :key(:delete, :plain) => :erase(:right)
+    :key(:char('u'), :ctrl) => :erase(:start)
+    :key(:left, :plain) => :move(:left)
+    :key(:right, :plain) => :move(:right)
+    :key(:left, :ctrl | :alt) | :key(:char('b'), :alt) => :move(:word_left)
+    :key(:right, :ctrl | :alt) | :key(:char('f'), :alt) => :move(:word_right)
+    :key(:home, _) | :key(:char('a'), :ctrl) => :move(:start)
+    :key(:end, _) | :key(:char('e'), :ctrl) => :move(:end)
+    :key(:char('z'), :ctrl) => :undo
+    :key(:char('y'), :ctrl) => :redo
+    else => none
+  }
+}
+
+fn row_motion(state: App, event: Event, columns: Size) -> Command? {
+  step = match event {
+    :key(:up, :plain) => -1
+    :key(:down, :plain) => 1
+    else => return none
+  }
+
+  passage = state.focused_draft()
+  wrapped = Layout.new(passage.chars(), columns)
+  (column, row) = wrapped.place_of(passage.cursor)
+  :move_to(wrapped.position_at(column, row + step))
+}
