@@ -1,7 +1,9 @@
 // Lays out the screen.
 import extra/term_ui as ui
 import ./app { App, Notice }
+import ./gauges
 import ./keys
+import ./letters { letters_in }
 import ./layout { Layout }
 import ./passages
 import ./theme
@@ -34,16 +36,22 @@ fn pasting_screen(state: App) {
   }
 }
 
-// The rows of the writing screen that aren't either passage's text.
-const fixed_rows = 4
+// The rows of the writing screen whose number never changes: headings, the status and the help.
+const fixed_rows = 5
 
 fn writing_screen(edit screen: Screen, columns: Size, rows: Size) {
-  original_section(edit screen, columns, max((rows - fixed_rows) / 2, 1))
+  left = screen.app.supply()
+  passage_rows = rows - fixed_rows - gauges.ledger_height(left, columns)
+  original_section(edit screen, columns, max(passage_rows / 2, 1))
 
   state = screen.app
   theme.heading("Your passage")
   passages.editable(state.rewrite.draft, state.original.draft.chars())
-  notice_line(state.notice)
+
+  total = letters_in(state.original.draft.chars()).size
+  theme.heading("Letters left", "{left.spare().size} of {total}")
+  gauges.ledger(left, columns)
+  if state.notice is none { gauges.verdict(left) } else { notice_line(state.notice) }
   theme.key_help([("^K", "lock word"), ("^Z", "undo"), ("^O", "original"), ("^Q", "quit")])
 }
 

@@ -59,6 +59,26 @@ test "overdrawn letters are marked in the new passage" {
   expect styled_below(player.press("dizzy odd"), "Your passage", theme.overdrawn) == "zzdd"
 }
 
+test "the ledger counts each letter, and the overdraft is spelled out" {
+  var player = Player.new("Dormitory")
+  frame = player.press("dizzy odd").text()
+  expect frame.contains("Letters left · 5 of 9")
+  expect frame.contains("  d  i  m  o  r  t  y  z\n -2  0  1  1  2  1  0 -2\n")
+  expect frame.contains("Overdrawn: d×2 z×2")
+}
+
+test "a ledger with no room for every letter keeps the overdrawn ones" {
+  var player = Player.new("abcdefghijklmnopqrstuvwxy", (20, 24))
+  expect player.press("z").text().contains("-1")
+}
+
+test "the anagram is perfect only when the letters match exactly" {
+  (typed, is_perfect) =
+    each(("Dirty room!", true), ("dirty roo", false), ("dirty rooms", false), ("dirty roam", false))
+  var player = Player.new("Dormitory")
+  expect player.press(typed).text().contains("A perfect anagram") == is_perfect
+}
+
 test "a locked word is marked, and refuses edits until it's unlocked" {
   var player = Player.new("Dormitory")
   expect styled_below(player.press("dirty room{lock}"), "Your passage", theme.locked) == "room"
