@@ -1,8 +1,9 @@
-// Draws the account of letters.
+// Draws the account of letters, and the gauges of their balance.
 import unicode
 import extra/term_ui as ui
-import extra/tui { Style }
-import ./letters { Letter }
+import extra/tui { Run, Style }
+import ./balance { Balance, Level, Severity, awkward_level, awkwardness_of, vowel_level }
+import ./letters { Letter, text_of }
 import ./supply { Supply }
 import ./theme
 
@@ -55,6 +56,58 @@ pub fn verdict(left: Supply) {
     return ui.label("★ A perfect anagram! Every letter is used exactly.", style: theme.good)
   }
 
-  debts = left.overdraft().chunks_by(letter => letter).map(run => "{run[0]}×{run.size}")
-  ui.label(if debts.is_empty() { "" } else { "Overdrawn: {debts.join(" ")}" }, style: theme.danger)
+  debts = left.overdraft()
+  ui.label(if debts.is_empty() { "" } else { "Overdrawn: {tally(debts)}" }, style: theme.danger)
+}
+
+// The reading at which a gauge's bar is full.
+const full_scale = 70
+const bar_width = 20
+
+pub fn balance_gauges(left: Supply) {
+  spare = left.spare()
+  heap = Balance.of(spare)
+  vowels = heap.vowel_percent().map(percent => (percent, vowel_level(percent)))
+  awkward = heap.awkward_percent().map(percent => (percent, awkward_level(percent)))
+  gauge(
+    "Vowels ",
+    vowels,
+    if vowels is some((percent, _)) { "{percent}% of what's left" } else { "" },
+  )
+  gauge("Awkward", awkward, awkward_letters(left))
+}
+
+fn gauge(title: Str, reading: (Int, Level)?, detail: Str) {
+  (percent, level) = reading else return ui.label("{title} {"·".repeat(bar_width)}", theme.muted)
+
+  filled = min((percent * bar_width).ceil_div(full_scale), bar_width)
+  style = severity_style(level.severity)
+  runs: List<Run> = [
+    Run { text: "{title} " },
+    Run { text: "■".repeat(filled), style },
+    Run { text: "·".repeat(bar_width - filled), style: theme.muted },
+    Run { text: " {level.label.pad_end(14)}", style },
+    Run { text: detail, style: theme.muted },
+  ]
+  ui.styled_text(runs, wraps: false)
+}
+
+table severity_style(severity: Severity) -> Style {
+  :fine    => theme.good
+  :caution => theme.caution
+  :danger  => theme.danger
+}
+
+// Lists the awkward letters that remain, the worst first.
+fn awkward_letters(left: Supply) -> Text {
+  awkward = left.spare().filter(letter => awkwardness_of(letter) > 0)
+  listed = tally(awkward.sorted_by(letter => -awkwardness_of(letter)))
+  needs_u = left.remaining('q') > max(left.remaining('u'), 0)
+  if needs_u { "no u for a q! {listed}" } else { listed }
+}
+
+// Writes sorted letters as in "d×2 z".
+fn tally(sorted: [Letter]) -> Text {
+  runs = sorted.chunks_by(letter => letter)
+  runs.map(run => if run.size == 1 { text_of(run) } else { "{run[0]}×{run.size}" }).join(" ")
 }

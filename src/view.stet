@@ -36,8 +36,8 @@ fn pasting_screen(state: App) {
   }
 }
 
-// The rows of the writing screen whose number never changes: headings, the status and the help.
-const fixed_rows = 5
+// The rows of the writing screen whose number never changes: headings, gauges, status and help.
+const fixed_rows = 7
 
 fn writing_screen(edit screen: Screen, columns: Size, rows: Size) {
   left = screen.app.supply()
@@ -51,6 +51,7 @@ fn writing_screen(edit screen: Screen, columns: Size, rows: Size) {
   total = letters_in(state.original.draft.chars()).size
   theme.heading("Letters left", "{left.spare().size} of {total}")
   gauges.ledger(left, columns)
+  gauges.balance_gauges(left)
   if state.notice is none { gauges.verdict(left) } else { notice_line(state.notice) }
   theme.key_help([("^K", "lock word"), ("^Z", "undo"), ("^O", "original"), ("^Q", "quit")])
 }

@@ -79,6 +79,14 @@ test "the anagram is perfect only when the letters match exactly" {
   expect player.press(typed).text().contains("A perfect anagram") == is_perfect
 }
 
+test "the gauges warn as the vowels run out and the awkward letters pile up" {
+  var player = Player.new("To be, or not to be, that is the question")
+  at_first = player.press("").text()
+  expect at_first.contains("enough        43% of what's left") and at_first.contains("light")
+  later = player.press("out to see it on a toe").text()
+  expect later.contains("starved") and later.contains("heavy         no u for a q! q b×2")
+}
+
 test "a locked word is marked, and refuses edits until it's unlocked" {
   var player = Player.new("Dormitory")
   expect styled_below(player.press("dirty room{lock}"), "Your passage", theme.locked) == "room"
