@@ -25,8 +25,15 @@ pub fn Balance.of(letters: [Letter]) -> Balance {
   }
 }
 
+// Returns false if these letters plainly can't include all of those.
+pub fn Balance.holds(self, part: Balance) -> Bool {
+  part.size <= @size and part.half_vowels <= @half_vowels and part.awkwardness <= @awkwardness
+}
+
 // Returns the balance once some of these letters are taken out.
 pub fn Balance.without(self, part: Balance) -> Balance {
+  require @holds(part)
+
   Balance {
     size: @size - part.size,
     half_vowels: @half_vowels - part.half_vowels,

@@ -1,0 +1,58 @@
+import ./fixtures { draft_of, marked }
+import ./letters { clean }
+
+fn offers(original: Str, written: Str, words: Str) -> List<Suggestion> {
+  completions(clean(original), draft_of(written), Lexicon.parse(words))
+}
+
+fn outcomes(original: Str, written: Str, words: Str) -> List<Text> {
+  offers(original, written, words).map(offer => marked(offer.outcome))
+}
+
+test "a completion starts with what's typed, goes further, and fits the letters" {
+  expect outcomes("Dormitory", "dirty ro", "ro rod room roof moor") == ["dirty room "]
+}
+
+test "when vowels are short, words that spare them come first" {
+  found = offers("strengths on the north side", "s", "see stone strength so")
+  expect found.map(offer => offer.label) == ["strength", "so", "stone", "see"]
+  expect found.map(offer => offer.effect) == [:eases, :strains, :strains, :strains]
+}
+
+test "words that spend awkward letters come first, and ties keep the list's order" {
+  found = offers("a quiet zone is a nice one to rest in", "", "tone note zone")
+  expect found.map(offer => offer.label) == ["zone", "tone", "note"]
+}
+
+test "a completion that uses the last letters is marked" {
+  expect offers("Dormitory", "dirty r", "room")[0].effect == :finishes
+}
+
+test "a completion follows the case, quotes and punctuation around it" {
+  (written, expected) = each(
+    ("", "Room "),
+    ("Ro", "Room "),
+    ("RO", "ROOM "),
+    ("dirty,", "dirty, room "),
+    ("dirty. ", "dirty. Room "),
+    ("dirty 'ro", "dirty 'room "),
+    (`dirty "`, `dirty "room `),
+    (`"dirty"`, `"dirty" room `),
+  )
+  expect outcomes("Dormitory", written, "room") == [expected]
+}
+
+test "a typed apostrophe has to be in the word" {
+  expect outcomes("well west", "we’", "west we'll") == ["we'll "]
+}
+
+test "a locked word isn't completed, and nor is the middle of a word" {
+  expect outcomes("cats", "[cat]", "cats").is_empty()
+  var current = draft_of("cat")
+  current.move_to(2)
+  expect completions(clean("cats"), current, Lexicon.parse("cats cast")).is_empty()
+}
+
+test "an overdraft of one letter doesn't stop words without it" {
+  expect outcomes("Dormitory", "zz d", "dizzy dirt") == ["zz dirt "]
+}

@@ -1,0 +1,125 @@
+// A change that's offered to the writer. The searches propose changes, and `propose` holds each one
+// to the rules, so the searches are free to be clever.
+import unicode
+import ./draft { Draft, Span, has_same_locks }
+import ./letters { Letter, is_apostrophe, letter_of, occurrences }
+import ./supply { Supply }
+
+// How many suggestions of each kind are offered.
+pub const per_kind = 5
+
+pub type Kind = completion | ending | swap
+
+// What taking a suggestion does to the letters that remain.
+pub type Effect = finishes | eases | neutral | strains
+
+// `outcome` is the whole draft as it would be afterward.
+pub data Suggestion { kind: Kind, effect: Effect, label: Text, outcome: Frozen<Draft> }
+
+pub data Edit { span: Span, text: List<Char> }
+
+pub spec fn is_anagram(original: [Char], text: [Char]) -> Bool {
+  every letter: Letter { occurrences(text, letter) == occurrences(original, letter) }
+}
+
+// Returns whether each letter is within what the original has, or is no more overdrawn than before.
+pub spec fn adds_no_overdraft(original: [Char], before: [Char], after: [Char]) -> Bool {
+  every letter: Letter {
+    occurrences(after, letter) <= max(occurrences(original, letter), occurrences(before, letter))
+  }
+}
+
+// The rules that every suggestion keeps.
+pub spec fn is_sound(offer: Suggestion, original: [Char], current: Draft) -> Bool {
+  has_same_locks(offer.outcome, current)
+    and adds_no_overdraft(original, current.chars(), offer.outcome.chars())
+    and if offer.kind is :ending or offer.effect is :finishes {
+      is_anagram(original, offer.outcome.chars())
+    }
+}
+
+// Makes the edits in order, on a copy of the draft. An edit that breaks a rule is a bug in the
+// search that proposed it.
+pub fn propose(
+  original: [Char],
+  current: Draft,
+  kind: Kind,
+  take label: Text,
+  edits: [Edit],
+  effect: Effect,
+) -> Suggestion {
+  claim is_sound(result, original, current)
+
+  must_finish = kind is :ending or effect is :finishes
+  outcome = checked_outcome(original, current, edits, must_finish) catch breach {
+    panic("a suggestion breaks a rule: {breach}")
+  }
+
+  Suggestion { kind, effect, label, outcome: Frozen.of(outcome) }
+}
+
+type Breach = changes_a_lock | overdraws | does_not_finish
+
+fn checked_outcome(original: [Char], current: Draft, edits: [Edit], must_finish: Bool) -> Draft {
+  var outcome = current
+  for change in edits {
+    invariant has_same_locks(outcome, current)
+
+    if not outcome.replace(change.span, change.text) { fail Breach.changes_a_lock }
+  }
+
+  before = Supply.of(original, current.chars())
+  after = Supply.of(original, outcome.chars())
+  if after.letters().any(letter => after.remaining(letter) < min(before.remaining(letter), 0)) {
+    fail Breach.overdraws
+  }
+
+  if must_finish and not after.is_used_up() { fail Breach.does_not_finish }
+  outcome
+}
+
+// Returns a word's span without the single quotes around it, which a suggestion leaves in place.
+pub fn without_quotes(current: Draft, word: Span) -> Span {
+  var start = word.start, end = word.end
+  while start < end and letter_of(current.cells[start].char) is none { start += 1 }
+  while start < end and is_apostrophe(current.cells[end - 1].char) { end -= 1 }
+  Span { start, end }
+}
+
+// Returns new words as they'd be written at this position, with a space first if they need one, and
+// a capital if they begin a sentence.
+pub fn written_at(current: Draft, position: Size, words: Str) -> List<Char> {
+  earlier = current.cells[..position]
+  last_shown = earlier.last_where(cell => cell.char is not ' ' | '\n' | '"' | '“' | '”')?.char
+  begins_sentence = last_shown is none | some('.' | '!' | '?')
+  text = if begins_sentence { capitalized(words) } else { words.char_list() }
+  if needs_space_after(earlier.map(cell => cell.char)) { [' '] + text } else { text }
+}
+
+fn needs_space_after(text: [Char]) -> Bool {
+  last = text.last() else return false
+
+  // A straight quote closes a quotation if it's an even one.
+  if last == '"' { return text.count(char => char == '"') % 2 == 0 }
+  last is not ' ' | '\n' | '(' | '[' | '“' | '‘' | '-' | '—' | '/'
+}
+
+// Returns a word in the case of the one that it replaces. A lone capital counts as an initial.
+pub fn cased_like(model: [Char], word: Str) -> List<Char> {
+  capitals = model.count(char => unicode.is_upper(char))
+  if capitals > 1 and not model.any(char => unicode.is_lower(char)) {
+    return word.char_list().map(char => unicode.upper_char(char))
+  }
+
+  if model.first() is some(first) and unicode.is_upper(first) {
+    capitalized(word)
+  } else {
+    word.char_list()
+  }
+}
+
+fn capitalized(word: Str) -> List<Char> {
+  var chars = word.char_list()
+  if not chars.is_empty() { chars[0] = unicode.title_char(chars[0]) }
+  chars
+}
