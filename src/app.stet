@@ -1,25 +1,38 @@
 // The program's state, and what the user can do to it. This module knows nothing about the screen.
-import ./draft { Draft }
+import ./completions { completions }
+import ./draft { Draft, has_same_locks }
 import ./editor { Command, Editor, Refusal }
 import ./letters { letters_in }
-import ./supply { Supply }
+import ./lexicon { Lexicon }
+import ./suggestion { Kind, Suggestion, adds_no_overdraft, is_anagram, is_sound }
 
 // Which of the two passages the keys edit.
 pub type Stage = pasting | writing
 
-pub type Notice = refused(Refusal) | no_letters
+pub type Notice = refused(Refusal) | no_letters | no_suggestions
 
 pub type App {
   pub readonly stage: Stage = :pasting,
   pub readonly original: Editor,
   pub readonly rewrite: Editor,
+  words: Frozen<Lexicon>,
+  pub readonly suggestions: List<Suggestion> = [],
+  // The position of the suggestion that's being previewed.
+  pub readonly choice: Size? = none,
   // Why the last key did nothing.
   pub notice: Notice? = none,
 }
+  // What's on offer is never left over from an earlier state of either passage.
+  claim every offer in @suggestions { is_sound(offer, @original.draft.chars(), @rewrite.draft) }
 
 // Starts at the writing if the original has any letters.
-pub fn App.new(original: [Char]) -> App {
-  var app = App { original: Editor.new(Draft.new(original)), rewrite: Editor.new(Draft.new([])) }
+pub fn App.new(original: [Char], take words: Lexicon) -> App {
+  var app = App {
+    original: Editor.new(Draft.new(original)),
+    rewrite: Editor.new(Draft.new([])),
+    words: Frozen.of(words),
+  }
+
   if not original.is_empty() { app.start_writing() }
   app
 }
@@ -29,18 +42,79 @@ pub fn App.start_writing(edit self) {
     @notice = :no_letters
   } else {
     @stage = :writing
+    @suggest()
   }
 }
 
-pub fn App.edit_original(edit self) { @stage = :pasting }
+pub fn App.edit_original(edit self) {
+  @stage = :pasting
+  @suggest()
+}
 
 pub fn App.perform(edit self, command: Command) {
+  @suggestions.clear()
   refusal = match @stage {
     :pasting => @original.perform(command)
     :writing => @rewrite.perform(command)
   }
 
   @notice = refusal.map(reason => Notice.refused(reason))
+  @suggest()
+}
+
+// Starts the suggestions afresh.
+fn App.suggest(edit self) {
+  @choice = none
+  @suggestions = match @stage {
+    :pasting => []
+    :writing => completions(@original.draft.chars(), @rewrite.draft, @words)
+  }
+}
+
+pub fn App.positions_of(self, kind: Kind) -> List<Size> {
+  var positions = List<Size>()
+  for position, offer in @suggestions {
+    if offer.kind == kind { positions.push(position) }
+  }
+
+  positions
+}
+
+pub fn App.chosen(self) -> read Suggestion? { @suggestions[try @choice] }
+
+// Moves the choice forward or back through all the suggestions, and round at the ends.
+pub fn App.choose_next(edit self, step: Int) {
+  if @suggestions.is_empty() {
+    @notice = :no_suggestions
+    return
+  }
+
+  from = @choice else if step > 0 { -1 } else { 0 }
+  @choice = (from + step).floor_mod(@suggestions.size)
+}
+
+pub fn App.choose_nothing(edit self) { @choice = none }
+
+// Takes the chosen suggestion, as one step that can be undone.
+pub fn App.accept(edit self) {
+  claim @original.draft == old @original.draft
+  claim @rewrite.draft == (old self).shown_draft()
+  claim has_same_locks(@rewrite.draft, old @rewrite.draft)
+  claim adds_no_overdraft(
+    @original.draft.chars(),
+    (old @rewrite.draft).chars(),
+    @rewrite.draft.chars(),
+  )
+  claim if (old self).chosen() is some(offer)
+      and (offer.kind is :ending or offer.effect is :finishes) {
+    is_anagram(@original.draft.chars(), @rewrite.draft.chars())
+  }
+
+  if @choice is none { return }
+  outcome = copy @shown_draft()
+  @suggestions.clear()
+  @rewrite.advance(outcome)
+  @suggest()
 }
 
 // Returns the passage that the keys edit.
@@ -51,4 +125,7 @@ pub fn App.focused_draft(self) -> read Draft {
   }
 }
 
-pub fn App.supply(self) -> Supply { Supply.of(@original.draft.chars(), @rewrite.draft.chars()) }
+// Returns the new passage as it would be with the chosen suggestion, if there is one.
+pub fn App.shown_draft(self) -> read Draft {
+  if @chosen() is some(offer) { offer.outcome } else { @rewrite.draft }
+}

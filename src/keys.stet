@@ -13,6 +13,7 @@ const sample_passage = "It is a truth universally acknowledged, that a single ma
 pub fn handle(edit state: App, event: Event, columns: Size) -> Bool {
   if event is not :key(..) | :paste(_) { return false }
   state.notice = none
+  if state.chosen() is not none and handle_choice(edit state, event) { return true }
 
   match (state.stage, event) {
     (_, :key(:char('q'), :ctrl)) => ui.quit()
@@ -20,12 +21,27 @@ pub fn handle(edit state: App, event: Event, columns: Size) -> Bool {
     (:pasting, :key(:tab, :plain)) if state.original.draft.cells.is_empty() => {
       state.perform(:insert(clean(sample_passage)))
     }
+    (:writing, :key(:tab, :plain)) => state.choose_next(1)
+    (:writing, :key(:tab, :shift)) => state.choose_next(-1)
     (:writing, :key(:char('o'), :ctrl)) => state.edit_original()
     (:writing, :key(:char('k'), :ctrl)) => state.perform(:toggle_lock)
     else => {
       command = editing_command(event) else row_motion(state, event, columns) else return false
       state.perform(command)
     }
+  }
+
+  true
+}
+
+// While a suggestion is chosen, these keys work on the suggestions and not on the text.
+fn handle_choice(edit state: App, event: Event) -> Bool {
+  match event {
+    :key(:enter, :plain) => state.accept()
+    :key(:escape, :plain) => state.choose_nothing()
+    :key(:down, :plain) => state.choose_next(1)
+    :key(:up, :plain) => state.choose_next(-1)
+    else => return false
   }
 
   true

@@ -1,28 +1,38 @@
-// anagrams [PASSAGE]
+// anagrams [--words FILE] [PASSAGE]
 //
 // An editor for rewriting a passage with exactly the same letters.
 import cli
+import error
 import io
 import screen_io { ScreenIo }
 import terminal
 import extra/term_ui as ui
 import ./app { App }
 import ./letters { clean, text_of }
+import ./lexicon { Lexicon }
 import ./view { Screen }
 
 // Rewrite a passage with exactly the same letters. The new passage is printed when you quit.
 data Options {
   passage: cli.File?,  // a file that holds the original, if you'd rather not paste it
+  words: cli.File?,    // your own word list, in place of the one that's built in
 }
 
-Options is cli.Cli { passage as "PASSAGE" }
+Options is cli.Cli { passage as "PASSAGE", words as "-w --words FILE" }
 
 // How long the program has to finish after a signal such as SIGTERM.
 const time_to_stop = 5s
 
 fn load(options: Options) -> App {
   original = if options.passage is some(file) { io.read_text(file.path()) } else { "" }
-  App.new(clean(original.trim_end()))
+  words = if options.words is some(file) { read_words(file.path()) } else { Lexicon.starter() }
+  App.new(clean(original.trim_end()), words)
+}
+
+fn read_words(path: Path) -> Lexicon {
+  words = Lexicon.parse(io.read_text(path))
+  if words.words.is_empty() { fail error.other("the word list has no words") }
+  words
 }
 
 // Takes over the terminal, runs the view until it ends, and then puts the terminal back.

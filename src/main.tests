@@ -37,6 +37,22 @@ test "the original can come from a file" {
   expect main() == 0 and Stdout.out.contains("Dormitory") and Stdout.out.ends_with("dirty\n")
 }
 
+test "completions come from her own word list" {
+  run_as_written()
+  Env.arguments = ["--words", "words.txt"]
+  Fs.files["words.txt"] = copy "dory\ntroy\n".bytes
+  Stdin.after(1s, "Dormitory\rd\t\r\x11")
+  expect main() == 0 and Stdout.out.ends_with("dory \n")
+}
+
+test "a word list with no words is refused" {
+  run_as_written()
+  Env.arguments = ["--words", "words.txt"]
+  Fs.files["words.txt"] = copy "1 2 3".bytes
+  Stdin.after(1s, "\x11")
+  expect main() == 1 and Log.lines.any(line => line.contains("has no words"))
+}
+
 test "it says so if a file can't be read" {
   run_as_written()
   Env.arguments = ["missing.txt"]

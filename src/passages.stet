@@ -1,7 +1,7 @@
 // Draws the two passages.
 import extra/term_ui as ui
 import extra/tui { Frame, Style }
-import ./draft { Draft }
+import ./draft { Draft, Span }
 import ./layout { Layout }
 import ./letters { is_mark, letter_of, text_of }
 import ./supply { unpaired }
@@ -18,7 +18,8 @@ pub fn original(text: [Char], draft: [Char], height: Size, first_row: Size) {
 }
 
 // A passage with a cursor. Its letters that `source` doesn't cover are marked as overdrawn.
-pub fn editable(passage: Draft, source: [Char]) {
+// `proposed` is the parts that a suggestion would add.
+pub fn editable(passage: Draft, source: [Char], proposed: [Span] = []) {
   text = passage.chars()
   is_overdrawn = unpaired(text, source)
   ui.canvas((edit frame) => {
@@ -27,6 +28,7 @@ pub fn editable(passage: Draft, source: [Char]) {
     draw(edit frame, text, wrapped, first_row, at => {
       is_locked = passage.cells[at].is_locked()
       if is_overdrawn[at] { return Style { ..theme.overdrawn, underline: is_locked } }
+      if proposed.any(span => span.start <= at < span.end) { return theme.proposed }
       if is_locked { theme.locked } else { theme.plain }
     })
 

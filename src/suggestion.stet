@@ -13,8 +13,15 @@ pub type Kind = completion | ending | swap
 // What taking a suggestion does to the letters that remain.
 pub type Effect = finishes | eases | neutral | strains
 
-// `outcome` is the whole draft as it would be afterward.
-pub data Suggestion { kind: Kind, effect: Effect, label: Text, outcome: Frozen<Draft> }
+// `outcome` is the whole draft as it would be afterward, and `added` is where the new text is in
+// it.
+pub data Suggestion {
+  kind: Kind,
+  effect: Effect,
+  label: Text,
+  outcome: Frozen<Draft>,
+  added: List<Span>,
+}
 
 pub data Edit { span: Span, text: List<Char> }
 
@@ -38,8 +45,8 @@ pub spec fn is_sound(offer: Suggestion, original: [Char], current: Draft) -> Boo
     }
 }
 
-// Makes the edits in order, on a copy of the draft. An edit that breaks a rule is a bug in the
-// search that proposed it.
+// Makes the edits, from left to right, on a copy of the draft. An edit that breaks a rule is a bug
+// in the search that proposed it.
 pub fn propose(
   original: [Char],
   current: Draft,
@@ -55,7 +62,8 @@ pub fn propose(
     panic("a suggestion breaks a rule: {breach}")
   }
 
-  Suggestion { kind, effect, label, outcome: Frozen.of(outcome) }
+  added = edits.map(change => Span { ..change.span, end: change.span.start + change.text.size })
+  Suggestion { kind, effect, label, outcome: Frozen.of(outcome), added }
 }
 
 type Breach = changes_a_lock | overdraws | does_not_finish

@@ -8,6 +8,8 @@ pub const strong = Style { bold: true }
 pub const faded = Style { color: :numbered(244), dim: true }
 pub const locked = Style { color: :cyan, underline: true }
 pub const overdrawn = Style { color: :red, reverse: true }
+pub const proposed = Style { color: :green, bold: true, italic: true }
+pub const chosen = Style { reverse: true }
 pub const good = Style { color: :green, bold: true }
 pub const caution = Style { color: :yellow, bold: true }
 pub const danger = Style { color: :red, bold: true }

@@ -5,7 +5,10 @@ import ./gauges
 import ./keys
 import ./letters { letters_in }
 import ./layout { Layout }
+import ./offers
 import ./passages
+import ./suggestion { per_kind }
+import ./supply { Supply }
 import ./theme
 
 // `first_row` is how far the original has been scrolled.
@@ -37,23 +40,44 @@ fn pasting_screen(state: App) {
 }
 
 // The rows of the writing screen whose number never changes: headings, gauges, status and help.
-const fixed_rows = 7
+const fixed_rows = 8
+
+const writing_keys: List<(Str, Str)> = [
+  ("Tab", "suggestions"),
+  ("^K", "lock word"),
+  ("^Z", "undo"),
+  ("^Y", "redo"),
+  ("^O", "original"),
+  ("^Q", "quit"),
+]
+
+const choosing_keys: List<(Str, Str)> = [
+  ("Enter", "take it"),
+  ("Tab ↑↓", "choose"),
+  ("Esc", "back"),
+]
 
 fn writing_screen(edit screen: Screen, columns: Size, rows: Size) {
-  left = screen.app.supply()
-  passage_rows = rows - fixed_rows - gauges.ledger_height(left, columns)
+  left = Supply.of(screen.app.original.draft.chars(), screen.app.shown_draft().chars())
+  offer_rows = ((rows - fixed_rows) / 3).clamp(1, per_kind)
+  passage_rows = rows - fixed_rows - offer_rows - gauges.ledger_height(left, columns)
   original_section(edit screen, columns, max(passage_rows / 2, 1))
 
   state = screen.app
-  theme.heading("Your passage")
-  passages.editable(state.rewrite.draft, state.original.draft.chars())
+  theme.heading("Your passage", if state.chosen() is none { "" } else { "preview" })
+  passages.editable(
+    state.shown_draft(),
+    state.original.draft.chars(),
+    state.chosen()?.added else [],
+  )
 
   total = letters_in(state.original.draft.chars()).size
   theme.heading("Letters left", "{left.spare().size} of {total}")
   gauges.ledger(left, columns)
   gauges.balance_gauges(left)
   if state.notice is none { gauges.verdict(left) } else { notice_line(state.notice) }
-  theme.key_help([("^K", "lock word"), ("^Z", "undo"), ("^O", "original"), ("^Q", "quit")])
+  offers.show(state, offer_rows)
+  theme.key_help(if state.chosen() is none { writing_keys } else { choosing_keys })
 }
 
 fn original_section(edit screen: Screen, columns: Size, max_height: Size) {
@@ -67,7 +91,7 @@ fn original_section(edit screen: Screen, columns: Size, max_height: Size) {
 
   shown = "rows {first_row + 1}–{first_row + height} of {row_count}, PgUp and PgDn scroll"
   theme.heading("Original", if height < row_count { shown } else { "" })
-  passages.original(text, screen.app.rewrite.draft.chars(), height, first_row)
+  passages.original(text, screen.app.shown_draft().chars(), height, first_row)
 }
 
 fn notice_line(notice: Notice?) {
@@ -79,5 +103,6 @@ table message(notice: Notice) -> Str {
   :refused(:no_word)         => "Put the cursor on a word to lock it."
   :refused(:nothing_to_undo) => "There's nothing to undo."
   :refused(:nothing_to_redo) => "There's nothing to redo."
+  :no_suggestions            => "There are no suggestions here."
   :no_letters                => "The original needs at least one letter."
 }

@@ -3,10 +3,12 @@ import extra/tui
 import extra/tui { Frame, Style }
 import ./fixtures { marked }
 import ./letters { clean }
+import ./lexicon { Lexicon }
 
 const up = "\x1b[A"
 const down = "\x1b[B"
 const page_down = "\x1b[6~"
+const escape = "\x1b"
 const lock = "\x0b"
 const edit_original = "\x0f"
 const undo = "\x1a"
@@ -15,7 +17,8 @@ const backspace = "\x7f"
 type Player { screen: Screen, session: ui.Session }
 
 fn Player.new(original: Str, size: (Int, Int) = (80, 24)) -> Player {
-  Player { screen: Screen { app: App.new(clean(original)) }, session: ui.Session.new(size) }
+  words = Lexicon.parse("dirty dirt dry room rim moor my or to I riot trod")
+  Player { screen: Screen { app: App.new(clean(original), words) }, session: ui.Session.new(size) }
 }
 
 fn Player.press(edit self, typed: Str) -> Frame {
@@ -95,6 +98,30 @@ test "a locked word is marked, and refuses edits until it's unlocked" {
   expect player.written() == "dirty roo"
   _ = player.press("{undo}{undo}")
   expect player.written() == "dirty [room]"
+}
+
+test "Tab previews a completion, Enter takes it and undo takes it back" {
+  var player = Player.new("Dormitory")
+  expect player.press("dir").text().contains("dirty")
+  frame = player.press("\t")
+  expect styled_below(frame, "Your passage", theme.proposed).trim() == "dirty"
+  expect frame.text().contains("4 of 9") and player.written() == "dir"
+  _ = player.press("\r")
+  expect player.written() == "dirty "
+  _ = player.press(undo)
+  expect player.written() == "dir"
+}
+
+test "Esc or more typing leaves a suggestion untaken" {
+  var player = Player.new("Dormitory")
+  _ = player.press("dir\t" + each(escape, "t{backspace}"))
+  _ = player.press("\r")
+  expect player.written() == "dir\n"
+}
+
+test "Tab says so if there's nothing to suggest" {
+  var player = Player.new("Dormitory" + "x".repeat(30))
+  expect player.press("x\t").text().contains("There are no suggestions")
 }
 
 test "the original can be corrected without losing the new passage" {
