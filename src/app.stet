@@ -2,14 +2,19 @@
 import ./completions { completions }
 import ./draft { Draft, has_same_locks }
 import ./editor { Command, Editor, Refusal }
+import ./endings { endings, is_near_end }
 import ./letters { letters_in }
 import ./lexicon { Lexicon }
 import ./suggestion { Kind, Suggestion, adds_no_overdraft, is_anagram, is_sound }
+import ./supply { Supply }
 
 // Which of the two passages the keys edit.
 pub type Stage = pasting | writing
 
 pub type Notice = refused(Refusal) | no_letters | no_suggestions
+
+// How far the slow searches have got, for the passages as they are now.
+pub type Search = not_due | due | done(ending_gave_up: Bool)
 
 pub type App {
   pub readonly stage: Stage = :pasting,
@@ -17,6 +22,9 @@ pub type App {
   pub readonly rewrite: Editor,
   words: Frozen<Lexicon>,
   pub readonly suggestions: List<Suggestion> = [],
+  pub readonly search: Search = :not_due,
+  // How many times the suggestions have been started afresh.
+  pub readonly revision: Int = 0,
   // The position of the suggestion that's being previewed.
   pub readonly choice: Size? = none,
   // Why the last key did nothing.
@@ -62,13 +70,26 @@ pub fn App.perform(edit self, command: Command) {
   @suggest()
 }
 
-// Starts the suggestions afresh.
+// Starts the suggestions afresh. Only the completions are quick enough to find at every key.
 fn App.suggest(edit self) {
+  @revision += 1
   @choice = none
   @suggestions = match @stage {
     :pasting => []
     :writing => completions(@original.draft.chars(), @rewrite.draft, @words)
   }
+
+  left = Supply.of(@original.draft.chars(), @rewrite.draft.chars())
+  @search = if @stage is :writing and is_near_end(left) { :due } else { :not_due }
+}
+
+// Runs the slow searches if they're due. What they find comes after the completions.
+pub fn App.run_search(edit self) {
+  if @search is not :due { return }
+
+  closings = endings(@original.draft.chars(), @rewrite.draft, @words)
+  @suggestions = @suggestions + closings.offers
+  @search = :done(closings.is_cut_short)
 }
 
 pub fn App.positions_of(self, kind: Kind) -> List<Size> {
@@ -84,6 +105,8 @@ pub fn App.chosen(self) -> read Suggestion? { @suggestions[try @choice] }
 
 // Moves the choice forward or back through all the suggestions, and round at the ends.
 pub fn App.choose_next(edit self, step: Int) {
+  // So nothing can arrive later and move what she has chosen.
+  @run_search()
   if @suggestions.is_empty() {
     @notice = :no_suggestions
     return
@@ -91,6 +114,18 @@ pub fn App.choose_next(edit self, step: Int) {
 
   from = @choice else if step > 0 { -1 } else { 0 }
   @choice = (from + step).floor_mod(@suggestions.size)
+}
+
+// Moves the choice to the first suggestion of the next or the previous kind.
+pub fn App.choose_next_kind(edit self, step: Int) {
+  kind = @chosen()?.kind else return
+  for _ in 0..@suggestions.size {
+    @choose_next(step)
+    if @chosen()?.kind is some(other) and other != kind {
+      @choice = @positions_of(other)[0]
+      return
+    }
+  }
 }
 
 pub fn App.choose_nothing(edit self) { @choice = none }

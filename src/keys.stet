@@ -41,6 +41,8 @@ fn handle_choice(edit state: App, event: Event) -> Bool {
     :key(:escape, :plain) => state.choose_nothing()
     :key(:down, :plain) => state.choose_next(1)
     :key(:up, :plain) => state.choose_next(-1)
+    :key(:right, :plain) => state.choose_next_kind(1)
+    :key(:left, :plain) => state.choose_next_kind(-1)
     else => return false
   }
 

@@ -2,19 +2,28 @@
 import extra/term_ui as ui
 import extra/tui { Run, Style }
 import ./app { App }
+import ./endings { near_end }
 import ./suggestion { Effect, Kind }
 import ./theme
 
 pub fn show(state: App, height: Size) {
   ui.row(height: :fixed(height + 1), gap: 1, () => {
     ui.column(width: :fixed(17), () => offer_column(state, :completion, "Words", height))
+    if state.search is not :not_due {
+      ui.column(width: :fill, () => offer_column(state, :ending, "Endings", height))
+    } else {
+      ui.column(width: :fill, () => {
+        theme.heading("Endings")
+        ui.text("These are searched for in the last {near_end} letters.", style: theme.muted)
+      })
+    }
   })
 }
 
 fn offer_column(state: App, kind: Kind, title: Str, height: Size) {
   theme.heading(title)
   positions = state.positions_of(kind)
-  if positions.is_empty() { return ui.text("None fit here.", style: theme.muted) }
+  if positions.is_empty() { return ui.text(why_none(state, kind), style: theme.muted) }
 
   // On a short screen, the column scrolls to the chosen one.
   chosen_row = positions.find_where(position => position == state.choice) else 0
@@ -24,6 +33,15 @@ fn offer_column(state: App, kind: Kind, title: Str, height: Size) {
     style = if position == state.choice { theme.chosen } else { theme.plain }
     runs: List<Run> = [Run { text: "{mark} ", style: mark_style }, Run { text: offer.label, style }]
     ui.styled_text(runs, wraps: false)
+  }
+}
+
+fn why_none(state: App, kind: Kind) -> Str {
+  match (kind, state.search) {
+    (:completion, _) => "None fit here."
+    (_, :due) => "Searching…"
+    (_, :done(true)) => "None found before the search gave up."
+    else => "None in your word list."
   }
 }
 

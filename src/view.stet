@@ -18,11 +18,19 @@ pub data Screen { app: App, first_row: Size = 0 }
 pub fn show(edit screen: Screen) {
   ui.row(height: :fill, padding: (1, 0), () => ui.with_size((columns, rows) => {
     ui.on_event(event => keys.handle(edit screen.app, event, columns))
+    search_at_pause(edit screen.app)
     match screen.app.stage {
       :pasting => pasting_screen(screen.app)
       :writing => writing_screen(edit screen, columns, rows)
     }
   }))
+}
+
+const pause = 200ms
+
+// The timer is named after the revision, so each key starts it again.
+fn search_at_pause(edit state: App) {
+  if state.search is :due and ui.after("search {state.revision}", pause) { state.run_search() }
 }
 
 fn pasting_screen(state: App) {
@@ -53,7 +61,7 @@ const writing_keys: List<(Str, Str)> = [
 
 const choosing_keys: List<(Str, Str)> = [
   ("Enter", "take it"),
-  ("Tab ↑↓", "choose"),
+  ("Tab ↑↓←→", "choose"),
   ("Esc", "back"),
 ]
 

@@ -7,6 +7,7 @@ import ./lexicon { Lexicon }
 
 const up = "\x1b[A"
 const down = "\x1b[B"
+const right = "\x1b[C"
 const page_down = "\x1b[6~"
 const escape = "\x1b"
 const lock = "\x0b"
@@ -24,6 +25,11 @@ fn Player.new(original: Str, size: (Int, Int) = (80, 24)) -> Player {
 fn Player.press(edit self, typed: Str) -> Frame {
   @session.send_keys(typed)
   @session.render((edit provider) => with ui.View = edit provider { show(edit @screen) })
+}
+
+fn Player.pause(edit self) -> Frame {
+  @session.advance(1s)
+  @press("")
 }
 
 fn Player.written(self) -> Text { marked(@screen.app.rewrite.draft) }
@@ -122,6 +128,28 @@ test "Esc or more typing leaves a suggestion untaken" {
 test "Tab says so if there's nothing to suggest" {
   var player = Player.new("Dormitory" + "x".repeat(30))
   expect player.press("x\t").text().contains("There are no suggestions")
+}
+
+test "endings appear when the typing pauses, and one finishes the anagram" {
+  var player = Player.new("Dormitory")
+  expect player.press("moor").text().contains("Searching…")
+  expect player.pause().text().contains("★ dirty")
+  expect player.press("\t\r").text().contains("A perfect anagram")
+  expect player.written() == "moor dirty"
+}
+
+test "Tab doesn't wait for the pause, and an edit takes the endings away" {
+  var player = Player.new("Dormitory")
+  expect player.press("moor\t").text().contains("★ dirty")
+  expect not player.press("z").text().contains("★ dirty")
+}
+
+test "Right moves the choice to the next column" {
+  var player = Player.new("Dormitory")
+  _ = player.press("moor \t")
+  expect player.screen.app.chosen()?.kind == :completion
+  _ = player.press(right)
+  expect player.screen.app.chosen()?.kind == :ending
 }
 
 test "the original can be corrected without losing the new passage" {

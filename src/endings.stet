@@ -1,0 +1,63 @@
+// Closing phrases, which use up the remaining letters exactly.
+import ./draft { Draft, Span }
+import ./lexicon { Lexicon, covers, mask_of }
+import ./phrases { Phrase, find_phrases }
+import ./suggestion { Edit, Suggestion, is_sound, per_kind, propose, written_at }
+import ./supply { Supply }
+
+// The searches begin when this many letters are left.
+pub const near_end = 24
+
+// This keeps the search to about a tenth of a second.
+const max_effort = 10_000_000
+
+// If `is_cut_short`, the search stopped before it had tried everything.
+pub data Results { offers: List<Suggestion> = [], is_cut_short: Bool = false }
+
+pub fn is_near_end(left: Supply) -> Bool { left.spare().size <= near_end and not left.is_used_up() }
+
+// Each ending goes at the end of the draft, wherever the cursor is. No ending can mend an
+// overdraft.
+pub fn endings(original: [Char], current: Draft, words: Lexicon) -> Results {
+  claim every offer in result.offers {
+    offer.kind is :ending and is_sound(offer, original, current)
+  }
+
+  left = Supply.of(original, current.chars())
+  if not is_near_end(left) or not left.overdraft().is_empty() { return Results {} }
+
+  spare = left.spare()
+  available = mask_of(spare)
+  var usable = List<Size>()
+  for position, word in words.words {
+    if covers(available, word.mask) { usable.push(position) }
+  }
+
+  found = find_phrases(spare, words, usable, per_kind, max_effort)
+  offers = varied(found.phrases, words).map(phrase => {
+    text = phrase_text(phrase, words)
+    propose(original, current, :ending, text, [closing_edit(current, text)], :finishes)
+  })
+
+  Results { offers, is_cut_short: found.is_cut_short }
+}
+
+// Picks the best few phrases, but puts off any whose longest word has been picked already.
+fn varied(ranked: [Phrase], words: Lexicon) -> List<Phrase> {
+  var fresh = List<Phrase>(), repeats = List<Phrase>()
+  for phrase in ranked {
+    longest = phrase.max_by(at => words.words[at].letters.size) else panic("a phrase has a word")
+    if fresh.any(picked => picked.has(longest)) { repeats.push(phrase) } else { fresh.push(phrase) }
+  }
+
+  (fresh + repeats).first_items(per_kind)
+}
+
+pub fn phrase_text(phrase: Phrase, words: Lexicon) -> Text {
+  phrase.map(position => words.words[position].text).join(" ")
+}
+
+fn closing_edit(current: Draft, text: Str) -> Edit {
+  end = current.cells.size
+  Edit { span: Span { start: end, end }, text: written_at(current, end, text) }
+}
