@@ -24,3 +24,4 @@
 - A word list's entries that aren't one word, such as "well-read", are left out. Of two that differ only in case, the lower-case one is kept.
 - An ending goes at the end of the passage, and treats the last word as finished. Endings with fewer words come first. They're sets of words in the list's order, with no regard to grammar.
 - A search does a bounded amount of work. If it finds nothing, the screen says whether it gave up or tried everything.
+- A swap that lets her finish comes with its closing phrase, and taking it makes both changes. Other swaps are offered if they shrink the overdraft or ease the gauges. Of a repeated word, only the last unlocked copy is tried.

@@ -7,6 +7,7 @@ import ./letters { letters_in }
 import ./lexicon { Lexicon }
 import ./suggestion { Kind, Suggestion, adds_no_overdraft, is_anagram, is_sound }
 import ./supply { Supply }
+import ./swaps { swaps }
 
 // Which of the two passages the keys edit.
 pub type Stage = pasting | writing
@@ -14,7 +15,7 @@ pub type Stage = pasting | writing
 pub type Notice = refused(Refusal) | no_letters | no_suggestions
 
 // How far the slow searches have got, for the passages as they are now.
-pub type Search = not_due | due | done(ending_gave_up: Bool)
+pub type Search = not_due | due | done(endings_gave_up: Bool, swaps_gave_up: Bool)
 
 pub type App {
   pub readonly stage: Stage = :pasting,
@@ -88,8 +89,9 @@ pub fn App.run_search(edit self) {
   if @search is not :due { return }
 
   closings = endings(@original.draft.chars(), @rewrite.draft, @words)
-  @suggestions = @suggestions + closings.offers
-  @search = :done(closings.is_cut_short)
+  trades = swaps(@original.draft.chars(), @rewrite.draft, @words)
+  @suggestions = @suggestions + closings.offers + trades.offers
+  @search = :done(closings.is_cut_short, trades.is_cut_short)
 }
 
 pub fn App.positions_of(self, kind: Kind) -> List<Size> {

@@ -10,10 +10,11 @@ pub fn show(state: App, height: Size) {
   ui.row(height: :fixed(height + 1), gap: 1, () => {
     ui.column(width: :fixed(17), () => offer_column(state, :completion, "Words", height))
     if state.search is not :not_due {
-      ui.column(width: :fill, () => offer_column(state, :ending, "Endings", height))
+      ui.column(width: :weighted(4), () => offer_column(state, :ending, "Endings", height))
+      ui.column(width: :weighted(5), () => offer_column(state, :swap, "Swaps", height))
     } else {
       ui.column(width: :fill, () => {
-        theme.heading("Endings")
+        theme.heading("Endings and swaps")
         ui.text("These are searched for in the last {near_end} letters.", style: theme.muted)
       })
     }
@@ -40,7 +41,7 @@ fn why_none(state: App, kind: Kind) -> Str {
   match (kind, state.search) {
     (:completion, _) => "None fit here."
     (_, :due) => "Searching…"
-    (_, :done(true)) => "None found before the search gave up."
+    (:ending, :done(true, _)) | (:swap, :done(_, true)) => "None found before the search gave up."
     else => "None in your word list."
   }
 }

@@ -144,6 +144,17 @@ test "Tab doesn't wait for the pause, and an edit takes the endings away" {
   expect not player.press("z").text().contains("★ dirty")
 }
 
+test "a swap is offered when no ending fits, unless the word is locked" {
+  var player = Player.new("Dormitory")
+  _ = player.press("dirt moor")
+  frame = player.pause().text()
+  expect frame.contains("None in your word list") and frame.contains("★ dirt → dirty")
+  _ = player.press("\x01{lock}")
+  expect not player.pause().text().contains("dirt →")
+  expect player.press("{lock}\t\r").text().contains("A perfect anagram")
+  expect player.written() == "dirty moor"
+}
+
 test "Right moves the choice to the next column" {
   var player = Player.new("Dormitory")
   _ = player.press("moor \t")
