@@ -51,9 +51,10 @@ fn count_style(count: Int) -> Style {
 }
 
 // Says that the anagram is finished, or else what's overdrawn.
-pub fn verdict(left: Supply) {
+pub fn verdict(left: Supply, is_preview: Bool) {
   if left.is_used_up() {
-    return ui.label("★ A perfect anagram! Every letter is used exactly.", style: theme.good)
+    news = if is_preview { "This would use every letter." } else { "★ A perfect anagram!" }
+    return ui.label(news, style: theme.good)
   }
 
   debts = left.overdraft()

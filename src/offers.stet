@@ -8,10 +8,10 @@ import ./theme
 
 pub fn show(state: App, height: Size) {
   ui.row(height: :fixed(height + 1), gap: 1, () => {
-    ui.column(width: :fixed(17), () => offer_column(state, :completion, "Words", height))
+    ui.column(width: :fixed(16), () => offer_column(state, :completion, "Words", height))
     if state.search is not :not_due {
-      ui.column(width: :weighted(4), () => offer_column(state, :ending, "Endings", height))
-      ui.column(width: :weighted(5), () => offer_column(state, :swap, "Swaps", height))
+      ui.column(width: :fill, () => offer_column(state, :ending, "Endings", height))
+      ui.column(width: :fill, () => offer_column(state, :swap, "Swaps", height))
     } else {
       ui.column(width: :fill, () => {
         theme.heading("Endings and swaps")

@@ -50,11 +50,14 @@ pub fn find_phrases(
   var alphabet = pool.sorted()
   alphabet.dedup()
   counts = count_in(alphabet, pool) else panic("the alphabet has each letter of the pool")
-  candidates = usable.filter_map(position => {
+  var candidates = usable.filter_map(position => {
     spent = words.words[position].letters
     candidate = Candidate { position, size: spent.size, counts: try count_in(alphabet, spent) }
     if fits(candidate.counts, counts) { candidate } else { none }
   })
+
+  // Long words lead to a phrase of few words much sooner.
+  candidates.sort_by_int(word => -word.size)
 
   users = List.filled_by(alphabet.size, slot => candidates.count(word => word.counts[slot] > 0))
   slots_by_rarity = List.filled_by(alphabet.size, slot => slot).sorted_by(slot => users[slot])
@@ -87,9 +90,10 @@ fn fits(part: Counts, whole: Counts) -> Bool {
   excess == 0
 }
 
-// Finds the ways to finish `path` with exactly `word_count` more words. Each candidate fits `pool`.
+// Finds the ways to finish `path` with exactly `word_count` more words. Each candidate fits `pool`,
+// and the longest are first.
 fn Search.extend(edit self, pool: Counts, size: Size, candidates: [Candidate], word_count: Size) {
-  longest = candidates.max_by(word => word.size)?.size else return
+  longest = candidates.first()?.size else return
   if longest * word_count < size {
     @wants_more_words = true
     return

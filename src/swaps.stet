@@ -34,9 +34,20 @@ pub fn swaps(original: [Char], current: Draft, words: Lexicon) -> Results {
   if not is_near_end(left) { return Results {} }
 
   (plans, is_cut_short) = find_plans(current, words, left)
-  best = plans.sorted_by(plan => rank(plan.gain))
+  best = without_repeats(plans.sorted_by(plan => rank(plan.gain)))
   offers = best.first_items(per_kind).map(plan => offer_of(plan, original, current, words))
   Results { offers, is_cut_short }
+}
+
+// The same awkward word tends to ease the remainder wherever it's put, so it's only offered once.
+fn without_repeats(ranked: [Plan]) -> List<Plan> {
+  var kept = List<Plan>()
+  for plan in ranked {
+    is_repeat = plan.gain is :eases(_) and kept.any(other => other.replacement == plan.replacement)
+    if not is_repeat { kept.push(plan) }
+  }
+
+  kept
 }
 
 fn rank(gain: Gain) -> (Int, Int, Int) {

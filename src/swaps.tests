@@ -36,6 +36,10 @@ test "if nothing finishes, a swap that eases the remainder is offered, and no ot
   expect outcomes("zoo and the rest", "zoo", "the").is_empty()
 }
 
+test "a word that only eases the remainder is offered once" {
+  expect outcomes("zoo and the rest", "and the", "zoo").size == 1
+}
+
 test "a word isn't swapped for its own letters" {
   expect outcomes("cat dog", "cat", "act dog").all(text => not text.starts_with("act"))
 }

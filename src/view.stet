@@ -35,7 +35,7 @@ fn search_at_pause(edit state: App) {
 
 fn pasting_screen(state: App) {
   theme.heading("Whole Passage Anagrams")
-  ui.text("Paste or type a short passage. Then write a new one with exactly the same letters.")
+  ui.text("Paste or type a short passage, to rewrite with exactly the same letters.")
   ui.label("")
   theme.heading("Original")
   passages.editable(state.original.draft, state.original.draft.chars())
@@ -83,7 +83,12 @@ fn writing_screen(edit screen: Screen, columns: Size, rows: Size) {
   theme.heading("Letters left", "{left.spare().size} of {total}")
   gauges.ledger(left, columns)
   gauges.balance_gauges(left)
-  if state.notice is none { gauges.verdict(left) } else { notice_line(state.notice) }
+  if state.notice is none {
+    gauges.verdict(left, state.chosen() is not none)
+  } else {
+    notice_line(state.notice)
+  }
+
   offers.show(state, offer_rows)
   theme.key_help(if state.chosen() is none { writing_keys } else { choosing_keys })
 }

@@ -140,7 +140,8 @@ test "endings appear when the typing pauses, and one finishes the anagram" {
 
 test "Tab doesn't wait for the pause, and an edit takes the endings away" {
   var player = Player.new("Dormitory")
-  expect player.press("moor\t").text().contains("★ dirty")
+  preview = player.press("moor\t").text()
+  expect preview.contains("★ dirty") and not preview.contains("A perfect anagram")
   expect not player.press("z").text().contains("★ dirty")
 }
 
