@@ -80,8 +80,7 @@ fn App.suggest(edit self) {
     :writing => completions(@original.draft.chars(), @rewrite.draft, @words)
   }
 
-  left = Supply.of(@original.draft.chars(), @rewrite.draft.chars())
-  @search = if @stage is :writing and is_near_end(left) { :due } else { :not_due }
+  @search = if @stage is :writing and is_near_end(@supply()) { :due } else { :not_due }
 }
 
 // Runs the slow searches if they're due. What they find comes after the completions.
@@ -93,6 +92,8 @@ pub fn App.run_search(edit self) {
   @suggestions = @suggestions + closings.offers + trades.offers
   @search = :done(closings.is_cut_short, trades.is_cut_short)
 }
+
+pub fn App.supply(self) -> Supply { Supply.of(@original.draft.chars(), @rewrite.draft.chars()) }
 
 pub fn App.positions_of(self, kind: Kind) -> List<Size> {
   var positions = List<Size>()

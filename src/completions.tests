@@ -42,6 +42,12 @@ test "a completion follows the case, quotes and punctuation around it" {
   expect outcomes("Dormitory", written, "room") == [expected]
 }
 
+test "a letter stays in lower case if its capital would count as another letter" {
+  expect outcomes("ılık", "", "ılık") == ["ılık "]
+  expect outcomes("kılık", "KıL", "kılık") == ["Kılık "]
+  expect outcomes("saçı", "SA", "saçı") == ["SAÇı "]
+}
+
 test "a typed apostrophe has to be in the word" {
   expect outcomes("well west", "we’", "west we'll") == ["we'll "]
 }

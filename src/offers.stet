@@ -40,11 +40,14 @@ fn offer_column(state: App, kind: Kind, title: Str, height: Size) {
 fn why_none(state: App, kind: Kind) -> Str {
   match (kind, state.search) {
     (:completion, _) => "None fit here."
+    (:ending, _) if is_overdrawn(state) => "None while you're overdrawn."
     (_, :due) => "Searching…"
     (:ending, :done(true, _)) | (:swap, :done(_, true)) => "None found before the search gave up."
     else => "None in your word list."
   }
 }
+
+fn is_overdrawn(state: App) -> Bool { not state.supply().overdraft().is_empty() }
 
 table effect_mark(effect: Effect) -> (Str, Style) {
   :finishes => ("★", theme.good)

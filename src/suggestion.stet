@@ -116,7 +116,7 @@ fn needs_space_after(text: [Char]) -> Bool {
 pub fn cased_like(model: [Char], word: Str) -> List<Char> {
   capitals = model.count(char => unicode.is_upper(char))
   if capitals > 1 and not model.any(char => unicode.is_lower(char)) {
-    return word.char_list().map(char => unicode.upper_char(char))
+    return word.char_list().map(char => capital_of(char))
   }
 
   if model.first() is some(first) and unicode.is_upper(first) {
@@ -128,6 +128,12 @@ pub fn cased_like(model: [Char], word: Str) -> List<Char> {
 
 fn capitalized(word: Str) -> List<Char> {
   var chars = word.char_list()
-  if not chars.is_empty() { chars[0] = unicode.title_char(chars[0]) }
+  if not chars.is_empty() { chars[0] = capital_of(chars[0]) }
   chars
+}
+
+// The capital of a dotless ı is I, which would spend an i.
+fn capital_of(char: Char) -> Char {
+  capital = unicode.upper_char(char)
+  if letter_of(capital) == letter_of(char) { capital } else { char }
 }

@@ -72,7 +72,9 @@ fn find_plans(current: Draft, words: Lexicon, left: Supply) -> (List<Plan>, Bool
     effort += words.words.size / 4 + (usable.size + 1) * effort_to_weigh
 
     pool = freed.spare()
-    if freed.overdraft().is_empty() and 0 < pool.size <= max_pool {
+    if pool.size > max_pool {
+      is_cut_short = true
+    } else if not pool.is_empty() and freed.overdraft().is_empty() {
       found = find_phrases(pool, words, usable, 1, max_effort_per_word)
       effort += found.effort_spent
       is_cut_short = is_cut_short or found.is_cut_short

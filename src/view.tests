@@ -142,7 +142,8 @@ test "Tab doesn't wait for the pause, and an edit takes the endings away" {
   var player = Player.new("Dormitory")
   preview = player.press("moor\t").text()
   expect preview.contains("★ dirty") and not preview.contains("A perfect anagram")
-  expect not player.press("z").text().contains("★ dirty")
+  overdrawn = player.press("z").text()
+  expect not overdrawn.contains("★ dirty") and overdrawn.contains("None while you're overdrawn")
 }
 
 test "a swap is offered when no ending fits, unless the word is locked" {

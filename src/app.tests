@@ -1,0 +1,82 @@
+// Plays generated games, and judges each suggestion from the text alone.
+import ./fixtures { marked }
+import ./letters { clean, text_of }
+
+type Piece = Int where 0 <= it < 10
+
+type Step =
+  | type_in(Piece)
+  | erase_word
+  | go_left
+  | go_to_end
+  | lock
+  | undo
+  | take_offer(u8)
+  | add_to_original(Piece)
+
+const pieces: [Str] = ["tea ", "Rose", "a", " ", "no", "z", "'", ". ", "t", "it's "]
+
+const word_list =
+  "a I to no on so it is it's tea eat rose sore note stone ten rat art rest nose zoo"
+
+fn App.play(edit self, step: Step) {
+  match step {
+    :type_in(piece) => @perform(:insert(clean(pieces[piece])))
+    :erase_word => @perform(:erase(:word_left))
+    :go_left => @perform(:move(:word_left))
+    :go_to_end => @perform(:move(:end))
+    :lock => @perform(:toggle_lock)
+    :undo => @perform(:undo)
+    :take_offer(turns) => {
+      for _ in 0..=turns % 15 { @choose_next(1) }
+      @accept()
+    }
+    :add_to_original(piece) => {
+      @edit_original()
+      @perform(:insert(clean(pieces[piece])))
+      @start_writing()
+    }
+  }
+}
+
+fn copies(passage: Draft, letter: Char) -> Int {
+  passage.cells.count(cell => cell.char.lower_ascii() == letter)
+}
+
+fn locked_words(passage: Draft) -> List<Text> {
+  marked(passage).split_in(ascii_set(" .")).filter(word => word.has('[')).map(word => "{word}")
+}
+
+test "every suggestion keeps the rules, whatever came before" (steps: List<Step>) {
+  var app = App.new(clean("Senator Otis"), Lexicon.parse(word_list))
+  for step in steps.first_items(15) {
+    app.play(step)
+    app.run_search()
+    (source, current) = (app.original.draft, app.rewrite.draft)
+    for offer in app.suggestions {
+      expect locked_words(offer.outcome) == locked_words(current)
+      expect text_of(offer.outcome.chars()) != text_of(current.chars())
+      for letter in "aeinorstz".chars {
+        used = copies(offer.outcome, letter)
+        expect used <= max(copies(source, letter), copies(current, letter))
+        if offer.effect is :finishes { expect used == copies(source, letter) }
+      }
+    }
+  }
+}
+
+test "taking the first suggestion each time finishes a real passage" {
+  set_time_limit(120s)
+  passage = "It was the best of times, it was the worst of times, it was the age of wisdom"
+  var app = App.new(clean(passage), Lexicon.starter())
+  for _ in 0..20 {
+    app.choose_next(1)
+    if app.suggestions.find_where(offer => offer.effect is :finishes) is some(position) {
+      for _ in 0..position { app.choose_next(1) }
+    }
+
+    app.accept()
+  }
+
+  expect app.supply().is_used_up()
+}
