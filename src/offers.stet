@@ -43,7 +43,8 @@ fn why_none(state: App, kind: Kind) -> Str {
     (:ending, _) if is_overdrawn(state) => "None while you're overdrawn."
     (_, :due) => "Searching…"
     (:ending, :done(true, _)) | (:swap, :done(_, true)) => "None found before the search gave up."
-    else => "None in your word list."
+    (:ending, _) => "None in your word list."
+    (:swap, _) => "No unlocked word has one."
   }
 }
 

@@ -13,6 +13,9 @@ const max_phrases = 120
 // Without this limit, a large word list would fill the results with variations on one word.
 const max_per_first_word = 3
 
+// A step of effort is one test of whether a word fits. A lookup takes about this many.
+const effort_to_look_up = 20
+
 // The positions of a phrase's words in the word list, in order.
 pub type Phrase = List<Size>
 
@@ -26,18 +29,19 @@ data Candidate { position: Size, size: Size, counts: Counts }
 
 type Search {
   slots_by_rarity: List<Int>,
-  effort_left: Int,
+  // The last word of a phrase is looked up here, and not searched for.
+  by_letters: Map<Counts, List<Size>> = Map(),
+  effort_left: Int = 0,
   found: List<Phrase> = [],
   path: List<Size> = [],
   // How many phrases may have been found before the search leaves the current first word.
   quota: Size = max_phrases,
-  // Some branch was dropped only because it needed more words.
+  // Some branch might have gone on, given more words.
   wants_more_words: Bool = true,
 }
 
 // Returns phrases from the words at the `usable` positions, the best first: those with the fewest
 // words, and then the earliest words. It tries longer phrases until it has `wanted` of them.
-// `effort` limits how many times it looks at a word.
 pub fn find_phrases(
   pool: [Letter],
   words: Lexicon,
@@ -61,17 +65,28 @@ pub fn find_phrases(
 
   users = List.filled_by(alphabet.size, slot => candidates.count(word => word.counts[slot] > 0))
   slots_by_rarity = List.filled_by(alphabet.size, slot => slot).sorted_by(slot => users[slot])
-  var search = Search { slots_by_rarity, effort_left: effort }
-  for word_count in 1..=pool.size {
+  var search = Search { slots_by_rarity }, spent = 0, is_cut_short = false
+  for word in candidates {
+    search.by_letters.get_or_insert(word.counts, []).push(word.position)
+  }
+
+  search.finish(counts)
+  for word_count in 2..=pool.size {
     if search.found.size >= wanted or not search.wants_more_words { break }
+
+    // A round gets half of the effort that remains, so that longer phrases still get a turn.
+    share = (effort - spent) / 2
+    search.effort_left = share
     search.wants_more_words = false
     search.extend(counts, pool.size, candidates, word_count)
+    spent += share - search.effort_left
+    if search.effort_left <= 0 { (is_cut_short, search.wants_more_words) = (true, true) }
   }
 
   Findings {
     phrases: search.found.sorted_by(phrase => (phrase.size, phrase.sum())),
-    is_cut_short: search.effort_left <= 0,
-    effort_spent: usable.size + effort - search.effort_left,
+    is_cut_short,
+    effort_spent: spent + candidates.size * effort_to_look_up,
   }
 }
 
@@ -90,8 +105,8 @@ fn fits(part: Counts, whole: Counts) -> Bool {
   excess == 0
 }
 
-// Finds the ways to finish `path` with exactly `word_count` more words. Each candidate fits `pool`,
-// and the longest are first.
+// Finds the ways to finish `path` with exactly `word_count` more words, which is two or more. Each
+// candidate fits `pool`, and the longest are first.
 fn Search.extend(edit self, pool: Counts, size: Size, candidates: [Candidate], word_count: Size) {
   longest = candidates.first()?.size else return
   if longest * word_count < size {
@@ -101,24 +116,32 @@ fn Search.extend(edit self, pool: Counts, size: Size, candidates: [Candidate], w
 
   pivot = @slots_by_rarity.first_where(slot => pool[slot] > 0) else panic("the pool isn't empty")
   for at, word in candidates {
-    if word.counts[pivot] == 0 { continue }
+    // If one word takes all that's left, an earlier round found that phrase.
+    if word.counts[pivot] == 0 or word.size == size { continue }
     if @path.is_empty() { @quota = min(@found.size + max_per_first_word, max_phrases) }
     if @effort_left <= 0 or @found.size >= @quota { return }
 
+    var rest = pool
+    for slot in 0..max_pool { rest[slot] -= word.counts[slot] }
     @path.push(word.position)
-    if word.size == size {
-      // A phrase with fewer words was found in an earlier round.
-      if word_count == 1 { @found.push(@path.sorted()) }
-    } else if word_count == 1 {
-      @wants_more_words = true
+    if word_count == 2 {
+      @finish(rest)
     } else {
-      var rest = pool
-      for slot in 0..max_pool { rest[slot] -= word.counts[slot] }
       @effort_left -= candidates.size
       @extend(rest, size - word.size, narrowed(candidates, rest, pivot, at), word_count - 1)
     }
 
     _ = @path.pop()
+  }
+}
+
+// Finishes `path` with each word that has exactly these letters.
+fn Search.finish(edit self, pool: Counts) {
+  @effort_left -= effort_to_look_up
+  @wants_more_words = true
+  last_words = @by_letters.get(pool) else return
+  for position in last_words {
+    if @found.size < @quota { _ = @found.push_unique((@path + [position]).sorted()) }
   }
 }
 

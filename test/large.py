@@ -1,0 +1,86 @@
+#!/usr/bin/env python3
+"""Runs the built program, $PROGRAM, on a 400,000-word list and on a 50,000-letter passage."""
+import fcntl
+import os
+import pty
+import random
+import select
+import struct
+import subprocess
+import termios
+import time
+from collections import Counter
+
+ENGLISH = "eeeeeeeeeeeetttttttttaaaaaaaaoooooooiiiiiiinnnnnnnsssssshhhhhrrrrrrddddllllcccuuummwwffggyyppbvkjxqz"
+LAST_LETTERS = "andthatistheonlyreason"
+random.seed(1)
+
+
+def make_words(count):
+    return ["".join(random.choices(ENGLISH, k=random.randint(3, 11))) for _ in range(count)]
+
+
+def letters(text):
+    return Counter(char for char in text.lower() if char.isalpha())
+
+
+def read_until(keyboard, text, label):
+    """Returns the output up to `text`, or to the end if that's None."""
+    output, start = b"", time.monotonic()
+    while text is None or text.encode() not in output:
+        assert select.select([keyboard], [], [], 30)[0], f"no {label} in {output[-2000:]}"
+        try:
+            chunk = os.read(keyboard, 65536)
+        except OSError:  # On Linux, this is how a read says that the program has ended.
+            chunk = b""
+        if not chunk:
+            assert text is None, f"it ended before {label}: {output[-2000:]}"
+            break
+        output += chunk
+    print(f"  {label}: {time.monotonic() - start:.2f} s")
+    return output
+
+
+def finish(word_count):
+    """Pastes all but the last 22 letters of a passage, takes an ending, and checks the result."""
+    print(f"a passage of {word_count} words")
+    written = " ".join(make_words(word_count))
+    original = f"{written} {LAST_LETTERS}"
+    with open("passage.txt", "w") as file:
+        file.write(original)
+
+    keyboard, terminal = pty.openpty()
+    fcntl.ioctl(terminal, termios.TIOCSWINSZ, struct.pack("4H", 24, 80, 0, 0))
+    command = [os.environ["PROGRAM"], "--words", "words.txt", "passage.txt"]
+    program = subprocess.Popen(command, stdin=terminal, stdout=terminal)
+    os.close(terminal)
+    try:
+        read_until(keyboard, "Your passage", "start")
+        with open(os.dup(keyboard), "w") as keys:
+            keys.write(f"\x1b[200~{written} \x1b[201~")
+        read_until(keyboard, "Searching", "paste")
+        read_until(keyboard, "→", "search")
+        os.write(keyboard, b"\t\x1b[C\r")
+        read_until(keyboard, "A perfect anagram", "ending")
+        os.write(keyboard, b"\x11")
+        printed = read_until(keyboard, None, "quit").decode()
+        assert program.wait() == 0
+    finally:
+        program.kill()
+
+    assert letters(printed[printed.index(written):]) == letters(original)
+
+
+def use_words(words):
+    with open("words.txt", "w") as file:
+        file.write("\n".join(sorted(words)))
+
+
+use_words(make_words(400_000))
+finish(100)
+finish(7_200)
+
+# Here every word fits, and few pairs make an ending. The search has to get past the pairs.
+fitting = ["".join(random.sample(LAST_LETTERS, random.randint(6, 10))) for _ in range(100_000)]
+use_words(fitting + [LAST_LETTERS[:12]])
+finish(100)
