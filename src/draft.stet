@@ -77,6 +77,11 @@ fn is_sound_at(cells: [Cell], seam: Size) -> Bool {
 // Locks or unlocks the word that the cursor is in or just after. Returns false if there isn't one.
 pub fn Draft.toggle_lock(edit self) -> Bool {
   claim @chars() == (old self).chars()
+  spec target = old @word_at(@cursor)
+  claim result == (target.start < target.end)
+  claim every at, cell in @cells {
+    (cell.is_locked() != (old @cells)[at].is_locked()) == (target.start <= at < target.end)
+  }
 
   word = @word_at(@cursor)
   if word.start == word.end { return false }

@@ -6,6 +6,10 @@ pub type Letter = Char
 
 // Returns the letter that this character spends, or none if the character is free.
 pub fn letter_of(char: Char) -> Letter? {
+  claim if char is 'a'..='z' { result == char }
+  claim if char is 'A'..='Z' { result is some(letter) and Int(letter) == Int(char) + 32 }
+  claim if Int(char) < 128 and char is not 'a'..='z' | 'A'..='Z' { result is none }
+
   if Int(char) < 128 {
     return if char is 'a'..='z' | 'A'..='Z' { char.lower_ascii() } else { none }
   }

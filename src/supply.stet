@@ -64,11 +64,15 @@ pub fn Supply.letters(self) -> List<Letter> {
 
 // Returns every copy of the letters that remain, in order.
 pub fn Supply.spare(self) -> List<Letter> {
+  claim every letter: Letter { result.has(letter) == (@remaining(letter) > 0) }
+
   @letters().flat_map(letter => List.filled(max(@remaining(letter), 0), letter))
 }
 
 // Returns every copy of the letters that are overdrawn, in order.
 pub fn Supply.overdraft(self) -> List<Letter> {
+  claim every letter: Letter { result.has(letter) == (@remaining(letter) < 0) }
+
   @letters().flat_map(letter => List.filled(max(-@remaining(letter), 0), letter))
 }
 
