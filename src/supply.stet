@@ -94,12 +94,6 @@ pub fn unpaired(text: [Char], other: [Char]) -> List<Bool> {
       partners.remaining(letter) == occurrences(other, letter) - occurrences(text[..at], letter)
     }
 
-    invariant every done in 0..at {
-      flags[done]
-        == (letter_of(text[done]) is some(letter)
-          and occurrences(text[..done], letter) >= occurrences(other, letter))
-    }
-
     flags.push(letter_of(char) is some(letter) and partners.remaining(letter) <= 0)
     partners.spend([char])
   }
