@@ -118,6 +118,14 @@ test "Tab previews a completion, Enter takes it and undo takes it back" {
   expect player.written() == "dir"
 }
 
+test "a preview fades the letters that it would use, and Esc brings them back" {
+  var player = Player.new("Dormitory")
+  preview = player.press("dir\t")
+  expect styled_below(preview, "Original", theme.strong) == "omor"
+  expect preview.text().contains("  d  i  m  o  r  t  y\n  0  0  1  2  1  0  0\n")
+  expect styled_below(player.press(escape), "Original", theme.strong) == "omtory"
+}
+
 test "Esc or more typing leaves a suggestion untaken" {
   var player = Player.new("Dormitory")
   _ = player.press("dir\t" + each(escape, "t{backspace}"))
@@ -182,6 +190,72 @@ test "a long original scrolls, and a long draft follows the cursor" {
   expect player.press("").text().contains("first")
   frame = player.press(page_down.repeat(40) + "x\r".repeat(30) + "zed").text()
   expect frame.contains("last") and frame.contains("zed") and not frame.contains("first")
+}
+
+table Stroke   | keys: Str {
+  word         | "dirty "
+  prefix       | "ro"
+  other_word   | "Moor"
+  surplus      | "z"
+  accented     | "É,"
+  erase        | backspace
+  erase_word   | "\x17"
+  go_back      | "\x1b[1;5D"
+  toggle_lock  | lock
+  take_back    | undo
+  preview      | "\t"
+  preview_last | "\x1b[Z"
+  take_first   | "\t\r"
+  cancel       | escape
+  add_a_letter | "\x0fe\r"
+}
+
+type Strokes = List<Stroke> where it.size <= 12
+
+// Returns the rows from one heading up to the next.
+fn section(frame: Frame, title: Str) -> List<List<tui.Run>> {
+  lines = frame.text().lines().map(line => "{line}")
+  start = 1 + (lines.find_where(line => line.starts_with(" {title}")) else panic("no title"))
+  size = lines[start..].find_where(line => line.contains("──")) else panic("no next title")
+  copy frame.runs()[start..start + size]
+}
+
+// Counts a letter in the runs that have this style, or in all of them.
+fn copies(rows: [List<tui.Run>], letter: Char, style: Style? = none) -> Int {
+  runs = rows.flat_map(row => row.filter(run => style is none or is_like(run.style, style)))
+  text = runs.map(run => run.text).join("").replace("É", "e").lower_ascii()
+  text.char_list().count(char => char == letter)
+}
+
+// A locked word is underlined as well.
+fn is_like(shown: Style, style: Style?) -> Bool { Style { ..shown, underline: false } == style }
+
+fn ledger_count(frame: Frame, letter: Char) -> Int {
+  rows = section(frame, "Letters left").map(row => row.map(run => run.text).join(""))
+  at = rows[0].words().list().find("{letter}") else return 0
+  rows[1].words().list()[at].to_int() else panic("it isn't a count")
+}
+
+// This reads only the screen, as she would.
+test "the passages, the fading and the counts agree after any keys" (strokes: Strokes) {
+  var player = Player.new("Dormitory")
+  for stroke in strokes {
+    frame = player.press(stroke.keys)
+    (source, rewrite) = (section(frame, "Original"), section(frame, "Your passage"))
+    var is_exact = true
+    for letter in "deimortyz".chars {
+      remaining = copies(source, letter) - copies(rewrite, letter)
+      expect ledger_count(frame, letter) == remaining
+      expect copies(source, letter, theme.strong) == max(remaining, 0)
+      expect copies(source, letter, theme.faded) == copies(source, letter) - max(remaining, 0)
+      expect copies(rewrite, letter, theme.overdrawn) == max(-remaining, 0)
+      is_exact = is_exact and remaining == 0
+    }
+
+    if frame.text().contains("A perfect anagram") {
+      expect is_exact and not frame.text().contains("preview")
+    }
+  }
 }
 
 type Side = Int where 0 <= it <= 100
