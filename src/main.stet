@@ -52,14 +52,18 @@ fn run_on_screen(edit state: Screen) -> ui.Ending {
 
 // Nothing is saved, so this is done however the program ends.
 fn print_rewrite(state: App) {
+  spec written = text_of(state.rewrite.draft.chars())
+  claim written.is_blank() or io.printed() == "{written}\n".bytes
+
   text = text_of(state.rewrite.draft.chars())
   if not text.is_blank() { Console.print(text) }
 }
 
-fn main() -> u8 {
-  options = cli.read<Options>("anagrams") catch e { return cli.report(e) }
-  loaded = load(options) catch e { return io.report(1, "anagrams: {e}") }
-  var state = Screen { app: loaded }
+// Runs the editor until it ends, and returns the exit code.
+fn edit_and_print(edit state: Screen) -> u8 {
+  // What's printed is the passage as she left it.
+  claim any print_rewrite(printed) returned _ { printed.rewrite.draft == state.app.rewrite.draft }
+
   ending = run_on_screen(edit state) catch e {
     print_rewrite(state.app)
     return io.report(1, "anagrams: can't use the terminal: {e}")
@@ -70,4 +74,13 @@ fn main() -> u8 {
     :quit => 0
     :interrupted => 130  // as a shell reports Ctrl-C
   }
+}
+
+fn main() -> u8 {
+  claim after ui.run returned _ { print_rewrite returned _ }
+
+  options = cli.read<Options>("anagrams") catch e { return cli.report(e) }
+  loaded = load(options) catch e { return io.report(1, "anagrams: {e}") }
+  var state = Screen { app: loaded }
+  edit_and_print(edit state)
 }

@@ -20,13 +20,38 @@ test "the new passage is printed after Ctrl-Q or Ctrl-C" {
   expect Stdout.out.ends_with("dirty room\n")
 }
 
-test "the new passage is printed after SIGTERM, and the terminal is put back" {
+test "the new passage is printed after a signal, and the terminal is put back" {
   run_as_written()  // If the signal were lost, the program would rightly keep running.
   Stdin.after(1s, "Dormitory\rdirty")
-  Signals.after(2s, :term)
+  signal = each(unix.SignalKind.term, :int, :hup, :quit)
+  Signals.after(2s, signal)
   _ = main()
-  expect Terminal.mode is :normal and Signals.exit_signal == :term
+  expect Terminal.mode is :normal and Signals.exit_signal == signal
   expect Stdout.out.ends_with("dirty\n")
+}
+
+test "the new passage is printed if the keyboard fails or closes" {
+  run_as_written()
+  Stdin.read.answer_next(:ok(copy "Dormitory\rdirty".bytes))
+  Stdin.read.answer_next(each(:failed(:other), :closed))
+  expect main() == 130 and Terminal.mode is :normal
+  expect Stdout.out.ends_with("dirty\n")
+}
+
+// The fake terminal's errors only reach the program as it starts, so this begins with some writing.
+test "the new passage is printed if the terminal can't be used" {
+  run_as_written()
+  var state = Screen { app: App.new(clean("Dormitory"), Lexicon.parse("room")) }
+  state.app.perform(:insert(clean("dirty")))
+  Terminal.set_input_mode.answer_next(:failed(:other))
+  expect edit_and_print(edit state) == 1 and Stdout.out.ends_with("dirty\n")
+  expect Log.lines.any(line => line.contains("can't use the terminal"))
+}
+
+test "what's printed is her own writing, even from a preview or the original's screen" {
+  run_as_written()
+  Stdin.after(1s, "Dormitory\rdirty ro" + each("\t", "\x0f") + "\x11")
+  expect main() == 0 and Stdout.out.ends_with("dirty ro\n")
 }
 
 test "the original can come from a file" {
