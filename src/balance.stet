@@ -41,16 +41,6 @@ pub fn Balance.without(self, part: Balance) -> Balance {
   }
 }
 
-// Ordinary English has about 39 vowels in 100 letters. This is none if there are no letters.
-pub fn Balance.vowel_percent(self) -> Int? {
-  if @size == 0 { none } else { 50 * @half_vowels / @size }
-}
-
-// Ordinary English has about 15 points in 100 letters. This is none if there are no letters.
-pub fn Balance.awkward_percent(self) -> Int? {
-  if @size == 0 { none } else { 100 * @awkwardness / @size }
-}
-
 pub type Severity = fine | caution | danger
 
 pub table Level | severity: Severity | label: Str {
@@ -63,7 +53,37 @@ pub table Level | severity: Severity | label: Str {
   clogged       | :danger            | "clogged"
 }
 
-pub fn vowel_level(percent: Int) -> Level {
+// What a gauge shows.
+pub data Reading { percent: Int, level: Level }
+
+// Ordinary English has about 39 vowels in 100 letters. This is none if there are no letters.
+pub fn Balance.vowel_reading(self) -> Reading? {
+  claim (result is none) == (@size == 0)
+
+  // The limits apply to the exact share, which is this divided by the size.
+  spec scaled = 50 * @half_vowels
+  claim if result is some(reading) {
+    (reading.level is :starved) == (scaled < 25 * @size)
+      and (reading.level is :short) == (25 * @size <= scaled < 33 * @size)
+      and (reading.level is :enough) == (33 * @size <= scaled <= 55 * @size)
+      and (reading.level is :surplus) == (scaled > 55 * @size)
+  }
+
+  claim if result is some(reading) { (reading.percent * @size - scaled).abs() < @size }
+
+  if @size == 0 { return none }
+
+  // Rounding away from a half keeps the figure on the same side of each limit as the share is.
+  percent = if @half_vowels > @size {
+    (50 * @half_vowels).ceil_div(@size)
+  } else {
+    50 * @half_vowels / @size
+  }
+
+  Reading { percent, level: vowel_level(percent) }
+}
+
+fn vowel_level(percent: Int) -> Level {
   match percent {
     ..25 => :starved
     25..33 => :short
@@ -72,7 +92,25 @@ pub fn vowel_level(percent: Int) -> Level {
   }
 }
 
-pub fn awkward_level(percent: Int) -> Level {
+// Ordinary English has about 15 points in 100 letters. This is none if there are no letters.
+pub fn Balance.awkward_reading(self) -> Reading? {
+  claim (result is none) == (@size == 0)
+
+  spec scaled = 100 * @awkwardness
+  claim if result is some(reading) {
+    (reading.level is :light) == (scaled <= 25 * @size)
+      and (reading.level is :heavy) == (25 * @size < scaled <= 45 * @size)
+      and (reading.level is :clogged) == (scaled > 45 * @size)
+  }
+
+  if @size == 0 { return none }
+
+  // Rounding up keeps a share that's just over a limit over it.
+  percent = (100 * @awkwardness).ceil_div(@size)
+  Reading { percent, level: awkward_level(percent) }
+}
+
+fn awkward_level(percent: Int) -> Level {
   if percent <= 25 { :light } else if percent <= 45 { :heavy } else { :clogged }
 }
 

@@ -2,7 +2,7 @@
 import unicode
 import extra/term_ui as ui
 import extra/tui { Run, Style }
-import ./balance { Balance, Level, Severity, awkward_level, awkwardness_of, vowel_level }
+import ./balance { Balance, Reading, Severity, awkwardness_of }
 import ./letters { Letter, text_of }
 import ./supply { Supply }
 import ./theme
@@ -66,20 +66,15 @@ const full_scale = 70
 const bar_width = 20
 
 pub fn balance_gauges(left: Supply) {
-  spare = left.spare()
-  heap = Balance.of(spare)
-  vowels = heap.vowel_percent().map(percent => (percent, vowel_level(percent)))
-  awkward = heap.awkward_percent().map(percent => (percent, awkward_level(percent)))
-  gauge(
-    "Vowels ",
-    vowels,
-    if vowels is some((percent, _)) { "{percent}% of what's left" } else { "" },
-  )
-  gauge("Awkward", awkward, awkward_letters(left))
+  heap = Balance.of(left.spare())
+  vowels = heap.vowel_reading()
+  gauge("Vowels ", vowels, vowels.map(reading => "{reading.percent}% of what's left") else "")
+  gauge("Awkward", heap.awkward_reading(), awkward_letters(left))
 }
 
-fn gauge(title: Str, reading: (Int, Level)?, detail: Str) {
-  (percent, level) = reading else return ui.label("{title} {"·".repeat(bar_width)}", theme.muted)
+fn gauge(title: Str, reading: Reading?, detail: Str) {
+  Reading { percent, level } =
+    reading else return ui.label("{title} {"·".repeat(bar_width)}", theme.muted)
 
   filled = min((percent * bar_width).ceil_div(full_scale), bar_width)
   style = severity_style(level.severity)

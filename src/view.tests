@@ -96,6 +96,11 @@ test "the gauges warn as the vowels run out and the awkward letters pile up" {
   expect later.contains("starved") and later.contains("heavy         no u for a q! q b×2")
 }
 
+test "a gauge's figure is on the same side of a limit as its warning" {
+  var player = Player.new("education")
+  expect player.press("").text().contains("too many      56% of what's left")
+}
+
 test "a locked word is marked, and refuses edits until it's unlocked" {
   var player = Player.new("Dormitory")
   expect styled_below(player.press("dirty room{lock}"), "Your passage", theme.locked) == "room"
