@@ -1,22 +1,25 @@
 // Wraps a passage into rows, and finds where each of its positions is on the screen.
 import unicode
+import extra/tui { display_width }
 import ./draft { Span }
+import ./letters { end_of_marks, is_mark, text_of }
 
-pub type Layout { text: List<Char>, pub readonly rows: List<Span> }
+pub type Layout { text: List<Char>, widths: List<Int>, pub readonly rows: List<Span> }
 
 // Breaks rows after a space where it can. The last column is kept for a space or the cursor.
 pub fn Layout.new(take text: List<Char>, columns: Size) -> Layout {
+  widths = List.filled_by(text.size, at => width_at(text, at))
   var rows = List<Span>(), start = 0, word_start = 0, width = 0
   for at, char in text {
     is_break = char is ' ' | '\n'
-    while not is_break and at > start and width + unicode.char_width(char) >= columns {
+    while not is_break and at > start and width + widths[at] >= columns {
       end = if word_start > start { word_start } else { at }
       rows.push(Span { start, end })
       start = end
-      width = width_of(text[start..at])
+      width = widths[start..at].sum()
     }
 
-    width += unicode.char_width(char)
+    width += widths[at]
     if is_break { word_start = at + 1 }
     if char == '\n' or (char == ' ' and width >= columns) {
       rows.push(Span { start, end: at + 1 })
@@ -26,15 +29,20 @@ pub fn Layout.new(take text: List<Char>, columns: Size) -> Layout {
   }
 
   rows.push(Span { start, end: text.size })
-  Layout { text, rows }
+  Layout { text, widths, rows }
 }
 
-fn width_of(text: [Char]) -> Int { text.sum(char => unicode.char_width(char)) }
+// A character is measured with its marks, as it's drawn, since one can make it a wide emoji.
+fn width_at(text: [Char], at: Size) -> Int {
+  if is_mark(text[at]) { return 0 }
+  end = end_of_marks(text, at)
+  if end == at + 1 { unicode.char_width(text[at]) } else { display_width(text_of(text[at..end])) }
+}
 
 // Returns the column and row of a position in the text.
 pub fn Layout.place_of(self, position: Size) -> (Int, Int) {
   row = @rows.partition_point(span => span.start <= position) - 1
-  (width_of(@text[@rows[row].start..position]), row)
+  (@widths[@rows[row].start..position].sum(), row)
 }
 
 // Returns the position that's nearest to a column and row, which may be outside the text.
@@ -44,7 +52,7 @@ pub fn Layout.position_at(self, column: Int, row: Int) -> Size {
 
   var width = 0
   for at in span.start..span.end {
-    width += unicode.char_width(@text[at])
+    width += @widths[at]
     if width > column { return at }
   }
 

@@ -10,6 +10,7 @@ test "rows break after spaces and at line ends, and inside a word that's too lon
   expect wrapped("a bcdefgh", 5) == ["a ", "bcde", "fgh"]
   expect wrapped("漢字漢字", 6) == ["漢字", "漢字"]
   expect wrapped(" aa漢", 4) == [" ", "aa", "漢"]
+  expect wrapped("❤\u{fe0f}ab", 4) == ["❤\u{fe0f}a", "b"]
   expect wrapped("", 8) == [""]
 }
 

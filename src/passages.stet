@@ -3,7 +3,7 @@ import extra/term_ui as ui
 import extra/tui { Frame, Style }
 import ./draft { Draft, Span }
 import ./layout { Layout }
-import ./letters { is_mark, letter_of, text_of }
+import ./letters { end_of_marks, text_of }
 import ./supply { unpaired }
 import ./theme
 
@@ -48,8 +48,7 @@ fn draw(
     frame.put(0, row, "", theme.plain)
     var start = span.start
     while start < span.end and text[start] != '\n' {
-      var end = start + 1
-      while end < span.end and is_mark(text[end]) { end += 1 }
+      end = end_of_marks(text[..span.end], start)
       frame.append(text_of(text[start..end]), style(start))
       start = end
     }

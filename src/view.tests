@@ -197,6 +197,14 @@ test "a long original scrolls, and a long draft follows the cursor" {
   expect frame.contains("last") and frame.contains("zed") and not frame.contains("first")
 }
 
+test "a row of emoji doesn't push letters off the screen" {
+  emoji = each("❤\u{fe0f}", "1\u{fe0f}\u{20e3}", "👍🏽", "🇳🇴", "漢", "कि")
+  passage = emoji.repeat(10) + "bbbbbbbbbbbbbbb"
+  var player = Player.new(passage, (30, 24))
+  frame = player.press(passage)
+  expect copies(section(frame, each("Original", "Your passage")), 'b') == 15
+}
+
 table Stroke   | keys: Str {
   word         | "dirty "
   prefix       | "ro"
