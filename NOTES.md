@@ -13,6 +13,7 @@
 5. No suggestion spends a letter that I don't have.
 6. I'm told that I've finished only when the two passages have exactly the same letters.
 7. I don't lose my writing: an edit can be undone, and the passage is printed when the program ends.
+8. I can see where I'm writing, and that I'm overdrawn, on any terminal of at least 20 columns by 2 rows.
 
 ## Other rules
 - Case and accents are ignored, so É spends an e. A letter of any other alphabet, or one like ø or ß, is counted as itself. Typeset ligatures such as ﬁ are spelled out. Everything else is free.
@@ -26,3 +27,5 @@
 - An ending goes at the end of the passage, and treats the last word as finished. Endings with fewer words come first. They're sets of words in the list's order, with no regard to grammar.
 - A search does a bounded amount of work. If it finds nothing, the screen says whether it gave up or tried everything.
 - A swap that lets her finish comes with its closing phrase, and taking it makes both changes. Other swaps are offered if they shrink the overdraft or ease the gauges. Of a repeated word, only the last unlocked copy is tried.
+- A short terminal leaves out the counts of each letter, then the headings, the gauges, the suggestions, the keys and the original. A notice takes the place of the keys.
+- If the counts need more than two bands, the used-up letters are left out first and the overdrawn ones last. An overdraft that's too long to list in its row begins with its total.

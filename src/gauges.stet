@@ -1,7 +1,7 @@
 // Draws the account of letters, and the gauges of their balance.
 import unicode
 import extra/term_ui as ui
-import extra/tui { Run, Style }
+import extra/tui { Run, Style, display_width }
 import ./balance { Balance, Reading, Severity, awkwardness_of }
 import ./letters { Letter, text_of }
 import ./supply { Supply }
@@ -51,14 +51,19 @@ fn count_style(count: Int) -> Style {
 }
 
 // Says that the anagram is finished, or else what's overdrawn.
-pub fn verdict(left: Supply, is_preview: Bool) {
+pub fn verdict(left: Supply, is_preview: Bool, columns: Size) {
   if left.is_used_up() {
     news = if is_preview { "This would use every letter." } else { "★ A perfect anagram!" }
     return ui.label(news, style: theme.good)
   }
 
   debts = left.overdraft()
-  ui.label(if debts.is_empty() { "" } else { "Overdrawn: {tally(debts)}" }, style: theme.danger)
+  if debts.is_empty() { return ui.label("") }
+
+  // If the list will be cut short, the total comes first.
+  listed = "Overdrawn: {tally(debts)}"
+  totaled = "Overdrawn by {debts.size}: {tally(debts)}"
+  ui.label(if display_width(listed) <= columns { listed } else { totaled }, style: theme.danger)
 }
 
 // The reading at which a gauge's bar is full.

@@ -6,13 +6,14 @@ import ./endings { near_end }
 import ./suggestion { Effect, Kind }
 import ./theme
 
-pub fn show(state: App, height: Size) {
-  ui.row(height: :fixed(height + 1), gap: 1, () => {
-    ui.column(width: :fixed(16), () => offer_column(state, :completion, "Words", height))
+// `height` doesn't count the headings.
+pub fn show(state: App, height: Size, has_headings: Bool) {
+  ui.row(height: :fixed(height + Int(has_headings)), gap: 1, () => {
+    ui.column(width: :fixed(16), () => offer_column(state, :completion, height, has_headings))
     if state.search is not :not_due {
-      ui.column(width: :fill, () => offer_column(state, :ending, "Endings", height))
-      ui.column(width: :fill, () => offer_column(state, :swap, "Swaps", height))
-    } else {
+      ui.column(width: :fill, () => offer_column(state, :ending, height, has_headings))
+      ui.column(width: :fill, () => offer_column(state, :swap, height, has_headings))
+    } else if has_headings {
       ui.column(width: :fill, () => {
         theme.heading("Endings and swaps")
         ui.text("These are searched for in the last {near_end} letters.", style: theme.muted)
@@ -21,8 +22,14 @@ pub fn show(state: App, height: Size) {
   })
 }
 
-fn offer_column(state: App, kind: Kind, title: Str, height: Size) {
-  theme.heading(title)
+table title(kind: Kind) -> Str {
+  :completion => "Words"
+  :ending     => "Endings"
+  :swap       => "Swaps"
+}
+
+fn offer_column(state: App, kind: Kind, height: Size, has_heading: Bool) {
+  if has_heading { theme.heading(title(kind)) }
   positions = state.positions_of(kind)
   if positions.is_empty() { return ui.text(why_none(state, kind), style: theme.muted) }
 

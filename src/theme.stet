@@ -23,10 +23,17 @@ pub fn heading(title: Str, remark: Str = "") {
   })
 }
 
-// Draws a row of keys, each followed by what it does.
-pub fn key_help(keys: [(Str, Str)]) {
-  ui.styled_text(keys.flat_map(((key, action)) => {
+// Returns each key, followed by what it does.
+pub fn key_help(keys: [(Str, Str)]) -> List<Run> {
+  keys.flat_map(((key, action)) => {
     runs: List<Run> = [Run { text: key, style: strong }, Run { text: " {action}  ", style: muted }]
     runs
-  }))
+  })
+}
+
+// Draws text that's already wrapped.
+pub fn show_rows(rows: [List<Run>]) {
+  ui.canvas(height: :fixed(rows.size), (edit frame) => {
+    for row, runs in rows { frame.put_row(0, row, runs) }
+  })
 }

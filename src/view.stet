@@ -1,13 +1,15 @@
 // Lays out the screen.
 import extra/term_ui as ui
+import extra/tui
+import extra/tui { Run }
 import ./app { App, Notice }
 import ./gauges
+import ./heights { Heights, Needs }
 import ./keys
 import ./letters { letters_in }
 import ./layout { Layout }
 import ./offers
 import ./passages
-import ./suggestion { per_kind }
 import ./supply { Supply }
 import ./theme
 
@@ -20,7 +22,7 @@ pub fn show(edit screen: Screen) {
     ui.on_event(event => keys.handle(edit screen.app, event, columns))
     search_at_pause(edit screen.app)
     match screen.app.stage {
-      :pasting => pasting_screen(screen.app)
+      :pasting => pasting_screen(screen.app, columns, rows)
       :writing => writing_screen(edit screen, columns, rows)
     }
   }))
@@ -33,22 +35,97 @@ fn search_at_pause(edit state: App) {
   if state.search is :due and ui.after("search {state.revision}", pause) { state.run_search() }
 }
 
-fn pasting_screen(state: App) {
-  theme.heading("Whole Passage Anagrams")
-  ui.text("Paste or type a short passage, to rewrite with exactly the same letters.")
-  ui.label("")
-  theme.heading("Original")
-  passages.editable(state.original.draft, state.original.draft.chars())
-  notice_line(state.notice)
-  if state.original.draft.cells.is_empty() {
-    theme.key_help([("Tab", "try a sample"), ("^Q", "quit")])
-  } else {
-    theme.key_help([("Enter", "start writing"), ("^U", "clear"), ("^Z", "undo"), ("^Q", "quit")])
+const invitation = "Paste or type a short passage, to rewrite with exactly the same letters."
+
+// On a short terminal, the top and then the footer give way to the passage.
+fn pasting_screen(state: App, columns: Size, rows: Size) {
+  footer = footer_rows(state, columns)
+  intro = tui.wrap([Run { text: invitation }], columns)
+  if rows > intro.size + footer.size + 3 {
+    theme.heading("Whole Passage Anagrams")
+    theme.show_rows(intro)
+    ui.label("")
+    theme.heading("Original")
   }
+
+  passages.editable(state.original.draft, state.original.draft.chars())
+  theme.show_rows(footer.first_items(rows / 2))
 }
 
-// The rows of the writing screen whose number never changes: headings, gauges, status and help.
-const fixed_rows = 8
+fn writing_screen(edit screen: Screen, columns: Size, rows: Size) {
+  left = Supply.of(screen.app.original.draft.chars(), screen.app.shown_draft().chars())
+  footer = footer_rows(screen.app, columns)
+  needs = Needs {
+    original: Layout.new(screen.app.original.draft.chars(), columns).rows.size,
+    ledger: gauges.ledger_height(left, columns),
+    footer: footer.size,
+  }
+
+  heights = Heights.of(rows, needs)
+  has_headings = heights.headings > 0
+  original_section(edit screen, needs.original, heights.original, has_headings)
+
+  state = screen.app
+  is_preview = state.chosen() is not none
+  if has_headings {
+    theme.heading("Your passage", if is_preview { "preview" } else { "" })
+  }
+
+  passages.editable(
+    state.shown_draft(),
+    state.original.draft.chars(),
+    state.chosen()?.added else [],
+  )
+
+  total = letters_in(state.original.draft.chars()).size
+  if has_headings {
+    theme.heading("Letters left", "{left.spare().size} of {total}")
+  }
+
+  if heights.ledger > 0 { gauges.ledger(left, columns) }
+  if heights.gauges > 0 { gauges.balance_gauges(left) }
+  if heights.verdict > 0 { gauges.verdict(left, is_preview, columns) }
+  offers.show(state, heights.offers, has_headings)
+  theme.show_rows(footer.first_items(heights.footer))
+}
+
+fn original_section(edit screen: Screen, row_count: Size, height: Size, has_heading: Bool) {
+  last_start = row_count - height
+  first_row = min(screen.first_row, last_start)
+  if ui.is_pressed(:page_up) { screen.first_row = max(first_row - height, 0) }
+  if ui.is_pressed(:page_down) { screen.first_row = min(first_row + height, last_start) }
+
+  shown = "rows {first_row + 1}–{first_row + height} of {row_count}, PgUp and PgDn scroll"
+  if has_heading {
+    theme.heading("Original", if height < row_count { shown } else { "" })
+  }
+
+  text = screen.app.original.draft.chars()
+  passages.original(text, screen.app.shown_draft().chars(), height, first_row)
+}
+
+// A notice takes the place of the keys, so that it never covers the overdraft.
+fn footer_rows(state: App, columns: Size) -> List<List<Run>> {
+  if state.notice is some(notice) {
+    return tui.wrap([Run { text: message(notice), style: theme.caution }], columns)
+  }
+
+  help = match state.stage {
+    :pasting => if state.original.draft.cells.is_empty() { empty_keys } else { pasting_keys }
+    :writing => if state.chosen() is none { writing_keys } else { choosing_keys }
+  }
+
+  tui.wrap(theme.key_help(help), columns)
+}
+
+const empty_keys: List<(Str, Str)> = [("Tab", "try a sample"), ("^Q", "quit")]
+
+const pasting_keys: List<(Str, Str)> = [
+  ("Enter", "start writing"),
+  ("^U", "clear"),
+  ("^Z", "undo"),
+  ("^Q", "quit"),
+]
 
 const writing_keys: List<(Str, Str)> = [
   ("Tab", "suggestions"),
@@ -64,52 +141,6 @@ const choosing_keys: List<(Str, Str)> = [
   ("Tab ↑↓←→", "choose"),
   ("Esc", "back"),
 ]
-
-fn writing_screen(edit screen: Screen, columns: Size, rows: Size) {
-  left = Supply.of(screen.app.original.draft.chars(), screen.app.shown_draft().chars())
-  offer_rows = ((rows - fixed_rows) / 3).clamp(1, per_kind)
-  passage_rows = rows - fixed_rows - offer_rows - gauges.ledger_height(left, columns)
-  original_section(edit screen, columns, max(passage_rows / 2, 1))
-
-  state = screen.app
-  theme.heading("Your passage", if state.chosen() is none { "" } else { "preview" })
-  passages.editable(
-    state.shown_draft(),
-    state.original.draft.chars(),
-    state.chosen()?.added else [],
-  )
-
-  total = letters_in(state.original.draft.chars()).size
-  theme.heading("Letters left", "{left.spare().size} of {total}")
-  gauges.ledger(left, columns)
-  gauges.balance_gauges(left)
-  if state.notice is none {
-    gauges.verdict(left, state.chosen() is not none)
-  } else {
-    notice_line(state.notice)
-  }
-
-  offers.show(state, offer_rows)
-  theme.key_help(if state.chosen() is none { writing_keys } else { choosing_keys })
-}
-
-fn original_section(edit screen: Screen, columns: Size, max_height: Size) {
-  text = screen.app.original.draft.chars()
-  row_count = Layout.new(text, columns).rows.size
-  height = min(row_count, max_height)
-  last_start = row_count - height
-  first_row = min(screen.first_row, last_start)
-  if ui.is_pressed(:page_up) { screen.first_row = max(first_row - height, 0) }
-  if ui.is_pressed(:page_down) { screen.first_row = min(first_row + height, last_start) }
-
-  shown = "rows {first_row + 1}–{first_row + height} of {row_count}, PgUp and PgDn scroll"
-  theme.heading("Original", if height < row_count { shown } else { "" })
-  passages.original(text, screen.app.shown_draft().chars(), height, first_row)
-}
-
-fn notice_line(notice: Notice?) {
-  ui.label(if notice is some(shown) { message(shown) } else { "" }, style: theme.caution)
-}
 
 table message(notice: Notice) -> Str {
   :refused(:locked)          => "That would change a locked word. Ctrl-K on the word unlocks it."

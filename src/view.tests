@@ -2,7 +2,7 @@
 import extra/tui
 import extra/tui { Frame, Style }
 import ./fixtures { marked }
-import ./letters { clean }
+import ./letters { clean, is_mark }
 import ./lexicon { Lexicon }
 
 const up = "\x1b[A"
@@ -273,8 +273,67 @@ test "the passages, the fading and the counts agree after any keys" (strokes: St
 
 type Side = Int where 0 <= it <= 100
 
-test "any events can be drawn at any size" (events: List<tui.Event>, columns: Side, rows: Side) {
+// Returns the text of the cursor's row, if the cursor is on the screen.
+fn cursor_row(frame: Frame) -> Text? {
+  (column, row) = try frame.cursor
+  if not (0 <= column < frame.columns) { return none }
+  (try frame.runs().get(row)).map(run => run.text).join("")
+}
+
+// The cursor is on the screen, on a row that has the part of her passage that it's in.
+fn Player.expect_writing_in(self, frame: Frame) {
+  state = @screen.app
+  passage = if state.stage is :pasting { state.original.draft } else { state.shown_draft() }
+  wrapped = Layout.new(passage.chars(), frame.columns - 2)
+  span = wrapped.rows[wrapped.place_of(passage.cursor).1]
+  row = cursor_row(frame) else panic("there's no cursor in {frame.text()}")
+  expect letters_in(row.char_list()).filter(letter => not is_mark(letter))
+    == letters_in(passage.chars_in(span)).filter(letter => not is_mark(letter))
+}
+
+test "any events can be drawn at any size, and leave her writing and overdraft in view" (
+  strokes: Strokes,
+  events: List<tui.Event>,
+  columns: Side,
+  rows: Side,
+) {
   var player = Player.new("Dormitory", (columns, rows))
+  for stroke in strokes { player.session.send_keys(stroke.keys) }
   for event in events { player.session.send_event(event) }
-  _ = player.press("")
+  frame = player.press("")
+  if columns >= 20 and rows >= 2 {
+    player.expect_writing_in(frame)
+    state = player.screen.app
+    debts = Supply.of(state.original.draft.chars(), state.shown_draft().chars()).overdraft()
+    if state.stage is :writing and not debts.is_empty() {
+      expect frame.text().contains("Overdrawn")
+    }
+  }
+}
+
+test "she sees her writing and her overdraft at every height, with or without a notice" {
+  var player = Player.new("", (each(20, 40, 60, 80), each(2..=26)))
+  expect cursor_row(player.press("\t"))?.contains("wife.") == true
+  for keys in ["\rit is it is zzz", "{lock}{backspace}"] {
+    frame = player.press(keys)
+    expect cursor_row(frame)?.trim() == "it is it is zzz"
+    expect frame.text().contains("Overdrawn: z×3")
+  }
+}
+
+test "a shorter terminal leaves out the counts, then the headings, then the gauges" {
+  rows = each(2..=24)
+  var player = Player.new("", (80, rows))
+  frame = player.press("\t\rit").text()
+  expect frame.contains("It is a truth") == (rows >= 3)
+  expect frame.contains("^Q quit") == (rows >= 4)
+  expect frame.contains("None fit here") == (rows >= 5)
+  expect frame.contains("Awkward") == (rows >= 7)
+  expect frame.contains("Your passage") == (rows >= 11)
+  expect frame.contains("  a  b  c") == (rows >= 13)
+}
+
+test "an overdraft that's too long to list has its total" {
+  var player = Player.new("Dormitory", (20, 4))
+  expect player.press("abcefghzzz").text().contains("Overdrawn by 10:")
 }
