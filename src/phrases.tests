@@ -1,4 +1,5 @@
 import ./letters { text_of }
+import ./plain { fewest_words }
 
 fn search(pool: Str, words: Lexicon, effort: Int = 1_000_000) -> Findings {
   find_phrases(pool.char_list(), words, List.filled_by(words.words.size, at => at), 5, effort)
@@ -26,18 +27,6 @@ test "it tells having no phrase from running out of effort" {
 
 test "it finds a phrase for the largest pool" {
   expect phrases_for("a".repeat(max_pool), "a") == [List.filled(max_pool, "a").join(" ")]
-}
-
-// The plain version: the fewest words that use up the pool, by trying every word at every step.
-fn fewest_words(pool: [Char], words: [List<Char>]) -> Int? {
-  if pool.is_empty() { return 0 }
-  words
-    .filter_map(word => {
-      var rest = copy pool
-      for char in word { _ = rest.remove(try rest.find(char)) }
-      1 + try fewest_words(rest, words)
-    })
-    .min()
 }
 
 type Sample = Int where 0 <= it < 3

@@ -1,5 +1,8 @@
 import ./fixtures { draft_of, marked }
 import ./letters { clean }
+import ./plain {
+  SmallLetter, SmallWord, SmallWords, fewest_words, lexicon_of, spelled, surplus, without,
+}
 
 fn offers(original: Str, written: Str, words: Str) -> List<Suggestion> {
   swaps(clean(original), draft_of(written), Lexicon.parse(words)).offers
@@ -46,4 +49,129 @@ test "a word isn't swapped for its own letters" {
 
 test "quotes and capitals stay as they were" {
   expect outcomes("cats", "'CAT'", "cats") == ["'CATS'"]
+}
+
+test "among swaps that finish alike, a word like the old one comes first, and then a later word" {
+  expect outcomes("baked on", "bed", "on baked") == ["baked on"]
+  expect outcomes("cat dogs", "cat dog", "cats dogs") == ["cat dogs", "cats dog"]
+}
+
+test "a word that finishes is offered in each place where it does" {
+  expect outcomes("a b so", "a b", "s ao bo") == ["a s bo", "s b ao"]
+}
+
+test "mending an overdraft comes before easing the gauges, and ties go to the earlier word" {
+  expect outcomes("strength area", "area zz", "a e") == ["area e", "a zz"]
+  expect outcomes("strength area", "area", "e a") == ["e"]
+}
+
+test "the search for swaps begins at 24 letters" {
+  expect outcomes("b" + "a".repeat(25), "b", "ab a").is_empty()
+  expect outcomes("b" + "a".repeat(24), "b", "ab a").size == 1
+}
+
+// A passage whose original has its words, except perhaps one, and a few more letters.
+data Game { written: Written, missing: u8, extra: Extra, list: SmallWords, gap: Gap }
+data WrittenWord { letters: SmallWord, is_locked: Bool }
+type Written = List<WrittenWord> where it.size <= 4
+type Extra = List<SmallLetter> where it.size <= 4
+
+table Gap | text: Str {
+  space   | " "
+  comma   | ", "
+  hyphen  | "-"
+}
+
+fn Game.original(self) -> List<Char> {
+  var letters = spelled(@extra)
+  for at, word in @written {
+    if at != @missing % 8 { letters.append(spelled(word.letters)) }
+  }
+
+  letters
+}
+
+fn Game.draft(self) -> Draft {
+  words = @written.map(word => {
+    text = text_of(spelled(word.letters))
+    if word.is_locked { "[{text}]" } else { text }
+  })
+
+  draft_of(words.join(@gap.text))
+}
+
+// What swapping the passage's word at `position` for `word` leads to. `closing` is how many more
+// words finish the anagram, if any do.
+data Swap { position: Size, word: List<Char>, closing: Int?, trouble: (Int, Int) }
+
+fn trouble_of(original: [Char], used: [Char]) -> (Int, Int) {
+  (surplus(used, original).size, Balance.of(surplus(original, used)).strain())
+}
+
+// The plain version, from NOTES.md: tries every word of the list in place of every unlocked word.
+fn Game.every_swap(self) -> List<Swap> {
+  original = @original()
+  words = @written.map(word => spelled(word.letters))
+  trouble_now = trouble_of(original, words.flat_map(word => word))
+  var found = List<Swap>()
+  for position, written in reverse @written {
+    if written.is_locked or @written[position + 1..].has(written) { continue }
+
+    kept = (words[..position] + words[position + 1..]).flat_map(word => word)
+    list =
+      @list.map(word => spelled(word)).filter(word => word.sorted() != words[position].sorted())
+    for word in list {
+      rest = without(surplus(original, kept), word) else continue
+      trouble = trouble_of(original, kept + word)
+      closing = if trouble.0 == 0 { fewest_words(rest, list) } else { none }
+      if closing is not none or trouble < trouble_now {
+        found.push(Swap { position, word, closing, trouble })
+      }
+    }
+  }
+
+  found
+}
+
+// Reads from an offer's passage which swap it is.
+fn Game.swap_in(self, offer: Suggestion) -> Swap {
+  parts = offer.outcome.chars().split_where(char => char is ' ' | ',' | '-')
+  words = parts.map(part => copy part).filter(part => not part.is_empty())
+  changed =
+    List.filled_by(@written.size, at => at).filter(at => words[at] != spelled(@written[at].letters))
+  [position] = changed else panic("a swap changes one word")
+  Swap {
+    position,
+    word: words[position],
+    closing: if offer.effect is :finishes { words.size - @written.size } else { none },
+    trouble: trouble_of(@original(), words[..@written.size].flat_map(word => word)),
+  }
+}
+
+// Fewer closing words are better, and any swap that finishes is better than one that doesn't.
+fn Swap.merit(self) -> (Int, Int, Int) {
+  if @closing is some(count) { (0, count, 0) } else { (1, @trouble.0, @trouble.1) }
+}
+
+test "each word's best swap is offered, as a plain search finds it" (game: Game) {
+  results = swaps(game.original(), game.draft(), lexicon_of(game.list))
+  offered = results.offers.map(offer => game.swap_in(offer))
+  is_finished = game.original().sorted() == letters_in(game.draft().chars()).sorted()
+  possible = if is_finished { List<Swap>() } else { game.every_swap() }
+
+  // This is what "No unlocked word has one" says.
+  expect not results.is_cut_short and offered.is_empty() == possible.is_empty()
+  expect offered.all(swap => possible.has(swap)) and offered.map(swap => swap.merit()).is_sorted()
+  for position in 0..game.written.size {
+    best =
+      possible.filter(swap => swap.position == position).min_by(swap => swap.merit()) else continue
+    merits = offered.filter(swap => swap.position == position).map(swap => swap.merit())
+
+    // A word that only eases the remainder is left out if it's offered in a better place.
+    is_repeat = best.closing is none and offered.any(other => {
+      other.position != position and other.word == best.word and other.merit() <= best.merit()
+    })
+
+    expect merits == if is_repeat { [] } else { [best.merit()] }
+  }
 }
