@@ -25,6 +25,7 @@
 - Completions are ranked by how easy a remainder they leave, and ties go to the earlier word in the list. Between words, any word that fits is a completion.
 - A word list's entries that aren't one word, such as "well-read", are left out. Of two that differ only in case, the lower-case one is kept.
 - An ending goes at the end of the passage, and treats the last word as finished. Endings with fewer words come first. They're sets of words in the list's order, with no regard to grammar.
+- If more than five endings are found, those that repeat another's longest word are the first to be left out.
 - A search does a bounded amount of work. If it finds nothing, the screen says whether it gave up or tried everything.
 - A swap that lets her finish comes with its closing phrase, and taking it makes both changes. Other swaps are offered if they shrink the overdraft or ease the gauges. Of a repeated word, only the last unlocked copy is tried.
 - Each word is offered its best swap alone. Neither the new word nor a word of the closing phrase has just the old word's letters, since that would free nothing.

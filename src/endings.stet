@@ -18,7 +18,12 @@ pub fn is_near_end(left: Supply) -> Bool { left.spare().size <= near_end and not
 
 // Each ending goes at the end of the draft, wherever the cursor is. No ending can mend an
 // overdraft.
-pub fn endings(original: [Char], current: Draft, words: Lexicon) -> Results {
+pub fn endings(
+  original: [Char],
+  current: Draft,
+  words: Lexicon,
+  effort: Int = max_effort,
+) -> Results {
   claim every offer in result.offers {
     offer.kind is :ending and is_sound(offer, original, current)
   }
@@ -33,7 +38,7 @@ pub fn endings(original: [Char], current: Draft, words: Lexicon) -> Results {
     if covers(available, word.mask) { usable.push(position) }
   }
 
-  found = find_phrases(spare, words, usable, per_kind, max_effort)
+  found = find_phrases(spare, words, usable, per_kind, effort)
   offers = varied(found.phrases, words).map(phrase => {
     text = phrase_text(phrase, words)
     propose(original, current, :ending, text, [closing_edit(current, text)], :finishes)
@@ -42,7 +47,8 @@ pub fn endings(original: [Char], current: Draft, words: Lexicon) -> Results {
   Results { offers, is_cut_short: found.is_cut_short }
 }
 
-// Picks the best few phrases, but puts off any whose longest word has been picked already.
+// Picks the best few phrases, but puts off any whose longest word has been picked already. Those
+// that are picked still have the fewest words first.
 fn varied(ranked: [Phrase], words: Lexicon) -> List<Phrase> {
   var fresh = List<Phrase>(), repeats = List<Phrase>()
   for phrase in ranked {
@@ -50,7 +56,7 @@ fn varied(ranked: [Phrase], words: Lexicon) -> List<Phrase> {
     if fresh.any(picked => picked.has(longest)) { repeats.push(phrase) } else { fresh.push(phrase) }
   }
 
-  (fresh + repeats).first_items(per_kind)
+  (fresh + repeats).first_items(per_kind).sorted_by(phrase => phrase.size)
 }
 
 pub fn phrase_text(phrase: Phrase, words: Lexicon) -> Text {

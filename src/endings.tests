@@ -1,5 +1,6 @@
 import ./fixtures { draft_of, marked }
-import ./letters { clean }
+import ./letters { clean, letters_in }
+import ./plain { SmallLetter, SmallWords, fewest_words, lexicon_of, spelled }
 
 fn outcomes(original: Str, written: Str, words: Str) -> List<Text> {
   found = endings(clean(original), draft_of(written), Lexicon.parse(words))
@@ -35,7 +36,34 @@ test "endings with a new long word come before variations" {
     == ["No stare", "No tears", "On stare", "On tears"]
 }
 
+test "a variation still comes before an ending with more words" {
+  expect outcomes("aaaa", "", "a aa") == ["Aa aa", "A a aa", "A a a a"]
+}
+
 test "the starter list closes an ordinary remainder of the largest size" {
   found = endings(clean("in possession of a great house"), draft_of("a"), Lexicon.starter())
   expect found.offers.size == per_kind
+}
+
+type Remainder = List<SmallLetter> where 1 <= it.size <= 7
+
+// This is what "None in your word list" says.
+test "the shortest ending is found, unless the search says that it gave up" (
+  remainder: Remainder,
+  list: SmallWords,
+  effort: u8?,
+) {
+  left = spelled(remainder)
+  found = endings(clean("so") + left, draft_of("[so]"), lexicon_of(list), effort else max_effort)
+  if effort is none { expect not found.is_cut_short }
+
+  sizes = found.offers.map(offer => offer.label.words().count())
+  if not found.is_cut_short {
+    expect sizes.first() == fewest_words(left, list.map(word => spelled(word)))
+  }
+
+  expect sizes.is_sorted()
+  for offer in found.offers {
+    expect letters_in(offer.outcome.chars()).sorted() == (clean("so") + left).sorted()
+  }
 }

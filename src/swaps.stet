@@ -11,8 +11,7 @@ import ./suggestion {
 import ./supply { Supply }
 
 // These keep the whole search to a few tenths of a second, and stop one word from taking all of it.
-const max_effort = 60_000_000
-const max_effort_per_word = 1_000_000
+pub data Budget { total: Int = 60_000_000, per_word: Int = 1_000_000 }
 
 // Weighing a word of the list takes about as long as this many steps of the phrase search.
 const effort_to_weigh = 30
@@ -27,13 +26,18 @@ type Gain = finishes(closing: Phrase, likeness: Int) | eases(Trouble)
 type Trouble = (Int, Int)
 
 // Swaps that finish the anagram come first. Among equals, words nearer the end do.
-pub fn swaps(original: [Char], current: Draft, words: Lexicon) -> Results {
+pub fn swaps(
+  original: [Char],
+  current: Draft,
+  words: Lexicon,
+  budget: Budget = Budget {},
+) -> Results {
   claim every offer in result.offers { is_sound(offer, original, current) }
 
   left = Supply.of(original, current.chars())
   if not is_near_end(left) { return Results {} }
 
-  (plans, is_cut_short) = find_plans(current, words, left)
+  (plans, is_cut_short) = find_plans(current, words, left, budget)
   best = without_repeats(plans.sorted_by(plan => rank(plan.gain)))
   offers = best.first_items(per_kind).map(plan => offer_of(plan, original, current, words))
   Results { offers, is_cut_short }
@@ -58,12 +62,12 @@ fn rank(gain: Gain) -> (Int, Int, Int) {
 }
 
 // Returns the best plan for each word that has one, and whether the effort ran out anywhere.
-fn find_plans(current: Draft, words: Lexicon, left: Supply) -> (List<Plan>, Bool) {
+fn find_plans(current: Draft, words: Lexicon, left: Supply, budget: Budget) -> (List<Plan>, Bool) {
   shortfalls = words.words.map(word => shortfall(word, left))
   trouble_now = (left.overdraft().size, Balance.of(left.spare()).strain())
   var plans = List<Plan>(), effort = 0, is_cut_short = false
   for span in swappable_words(current) {
-    if effort > max_effort { return (plans, true) }
+    if effort > budget.total { return (plans, true) }
 
     given_up = letters_in(current.chars_in(span))
     var freed = left
@@ -75,7 +79,7 @@ fn find_plans(current: Draft, words: Lexicon, left: Supply) -> (List<Plan>, Bool
     if pool.size > max_pool {
       is_cut_short = true
     } else if not pool.is_empty() and freed.overdraft().is_empty() {
-      found = find_phrases(pool, words, usable, 1, max_effort_per_word)
+      found = find_phrases(pool, words, usable, 1, budget.per_word)
       effort += found.effort_spent
       is_cut_short = is_cut_short or found.is_cut_short
       if finishing_plan(span, given_up, found.phrases, words) is some(plan) {

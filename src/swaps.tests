@@ -175,3 +175,20 @@ test "each word's best swap is offered, as a plain search finds it" (game: Game)
     expect merits == if is_repeat { [] } else { [best.merit()] }
   }
 }
+
+test "a search that misses a swap says that it gave up" (game: Game, total: u8, per_word: u8) {
+  words = lexicon_of(game.list)
+  hurried = swaps(game.original(), game.draft(), words, Budget { total, per_word })
+  if not hurried.is_cut_short {
+    expect hurried.offers.map(offer => game.swap_in(offer).merit())
+      == swaps(game.original(), game.draft(), words).offers
+        .map(offer => game.swap_in(offer).merit())
+  }
+}
+
+test "the search gives up when either of its budgets runs out" {
+  (original, current, words) = (clean("at a zzz"), draft_of("at a"), Lexicon.parse("z a t"))
+  expect swaps(original, current, words) is Results { offers: [_, ..], is_cut_short: false }
+  budget = each(Budget { total: 0 }, Budget { per_word: 0 })
+  expect swaps(original, current, words, budget).is_cut_short
+}

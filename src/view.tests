@@ -17,8 +17,10 @@ const backspace = "\x7f"
 
 type Player { screen: Screen, session: ui.Session }
 
-fn Player.new(original: Str, size: (Int, Int) = (80, 24)) -> Player {
-  words = Lexicon.parse("dirty dirt dry room rim moor my or to I riot trod")
+const word_list = "dirty dirt dry room rim moor my or to I riot trod"
+
+fn Player.new(original: Str, size: (Int, Int) = (80, 24), list: Str = word_list) -> Player {
+  words = Lexicon.parse(list)
   Player { screen: Screen { app: App.new(clean(original), words) }, session: ui.Session.new(size) }
 }
 
@@ -168,6 +170,34 @@ test "a swap is offered when no ending fits, unless the word is locked" {
   expect not player.pause().text().contains("dirt →")
   expect player.press("{lock}\t\r").text().contains("A perfect anagram")
   expect player.written() == "dirty moor"
+}
+
+// Returns the first row of the suggestions, with one space between its words.
+fn first_offers(frame: Frame) -> Text {
+  lines = frame.text().lines().map(line => "{line}")
+  heading = lines.find_where(line => line.starts_with(" Words")) else panic("no title")
+  lines[heading + 1].words().list().join(" ")
+}
+
+test "a swap search that can't try everything says so, and one that can says there's none" {
+  // With the 24 letters that are left, a word of 25 makes too large a pool.
+  (size, expected) =
+    each((24, "No unlocked word has one."), (25, "None found before the search gave up."))
+  var player = Player.new("x".repeat(size + 24), (120, 24))
+  _ = player.press("x".repeat(size))
+  expect first_offers(player.pause()) == "None fit here. None in your word list. {expected}"
+}
+
+test "an ending search that gives up says so" {
+  set_time_limit(120s)
+
+  // No pairs add up to 23 letters, but there are too many ways to try.
+  alphabet = "abcdefghijklmnopqrstuvw"
+  pairs = alphabet.char_list().flat_map(a => alphabet.char_list().map(b => "{a}{b}"))
+  var player = Player.new(alphabet, (120, 24), pairs.join(" "))
+  _ = player.press("")
+  expect first_offers(player.pause())
+    .ends_with("None found before the search gave up. No unlocked word has one.")
 }
 
 test "Right moves the choice to the next column" {
