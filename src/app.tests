@@ -65,6 +65,34 @@ test "every suggestion keeps the rules, whatever came before" (steps: List<Step>
   }
 }
 
+// Awkward characters: quotes, marks, letters whose capitals are odd, and ones of other alphabets.
+const odd_chars = "aAiIıİßẞςΣǅŉé\u{301}'’ʼ\"“-. \n1한\u{1161}ﬁ"
+
+fn odd_text(picks: [u8]) -> List<Char> {
+  chars = odd_chars.char_list()
+  clean(text_of(picks.map(pick => chars[pick % chars.size])))
+}
+
+type Picks = List<u8> where it.size <= 5
+
+// A search whose suggestion broke a rule would panic, and the key that she pressed would be lost.
+test "no odd text makes a search break a rule" (list: List<Picks>, keys: List<(Picks, Step)>) {
+  entries = list.first_items(6).map(picks => text_of(odd_text(picks))).join(" ")
+  var app = App.new(clean("Tea {entries}"), Lexicon.parse("tea a {entries}"))
+  for (picks, step) in keys.first_items(6) {
+    app.perform(:insert(odd_text(picks)))
+    app.play(step)
+    app.run_search()
+    for offer in app.suggestions {
+      expect marked(offer.outcome).count("[") == marked(app.rewrite.draft).count("[")
+      if offer.effect is :finishes {
+        expect letters_in(offer.outcome.chars()).sorted()
+          == letters_in(app.original.draft.chars()).sorted()
+      }
+    }
+  }
+}
+
 test "taking the first suggestion each time finishes a real passage" {
   set_time_limit(120s)
   passage = "It was the best of times, it was the worst of times, it was the age of wisdom"

@@ -1,5 +1,6 @@
 import ./fixtures { draft_of, marked }
 import ./letters { clean }
+import ./plain { SmallLetter, SmallWord, lexicon_of, spelled, surplus, without }
 
 fn offers(original: Str, written: Str, words: Str) -> List<Suggestion> {
   completions(clean(original), draft_of(written), Lexicon.parse(words))
@@ -61,4 +62,41 @@ test "a locked word isn't completed, and nor is the middle of a word" {
 
 test "an overdraft of one letter doesn't stop words without it" {
   expect outcomes("Dormitory", "zz d", "dizzy dirt") == ["zz dirt "]
+}
+
+type Letters = List<SmallLetter> where it.size <= 12
+type Prefix = List<SmallLetter> where it.size <= 1
+
+fn strain_of(letters: [Char]) -> Int { Balance.of(letters).strain() }
+
+test "the completions are the best five of a plain search, each with the right mark" (
+  source: Letters,
+  earlier: SmallWord,
+  prefix: Prefix,
+  list: List<SmallWord>,
+) {
+  (original, typed, words) = (spelled(source), spelled(prefix), lexicon_of(list))
+  pool = surplus(original, spelled(earlier))
+  is_overdrawn = not surplus(spelled(earlier), original).is_empty()
+  strain_now = strain_of(surplus(pool, typed))
+
+  var expected = List<(Int, Text, Effect)>()
+  for word in words.words {
+    letters = word.text.char_list()
+    if letters.size == typed.size or letters.first_items(typed.size) != typed { continue }
+    rest = without(pool, letters) else continue
+    strain = strain_of(rest)
+    effect: Effect = match (strain - strain_now).sign() {
+      _ if rest.is_empty() and not is_overdrawn => :finishes
+      -1 => :eases
+      0 => :neutral
+      else => :strains
+    }
+
+    expected.push((strain, word.text, effect))
+  }
+
+  best = expected.sorted_by(entry => entry.0).first_items(5).map(entry => (entry.1, entry.2))
+  found = completions(original, Draft.new(spelled(earlier) + [' '] + typed), words)
+  expect found.map(offer => (offer.label, offer.effect)) == best
 }

@@ -13,6 +13,16 @@ test "letters outside a to z are counted as themselves" {
   expect spent_by("Øß Λόγος 한") == "øßλογοσ한"
 }
 
+// A word's letters are counted again when they're spent, and must stay the same letters.
+test "every letter counts as itself, and a letter's cases count alike" {
+  for code in 0..0x20000 {
+    char = Char.of(u32(code)) else continue
+    letter = letter_of(char) else continue
+    expect letter_of(letter) == letter
+    if char != 'ı' { expect letter_of(unicode.upper_char(char)) == letter }
+  }
+}
+
 test "pasted text is cleaned" {
   expect text_of(clean("\u{feff}a\r\nb\rc\td\x1b\u{7}ﬁn\u{ad}e")) == "a\nb\nc dfine"
 }
