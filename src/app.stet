@@ -1,7 +1,7 @@
 // The program's state, and what the user can do to it. This module knows nothing about the screen.
 import ./completions { completions }
 import ./draft { Draft, has_same_locks }
-import ./editor { Command, Editor, Refusal }
+import ./editor { Command, Editor, Refusal, keeps_writing }
 import ./endings { endings, is_near_end }
 import ./letters { letters_in }
 import ./lexicon { Lexicon }
@@ -33,6 +33,10 @@ pub type App {
 }
   // What's on offer is never left over from an earlier state of either passage.
   claim every offer in @suggestions { is_sound(offer, @original.draft.chars(), @rewrite.draft) }
+  // Nothing that she can do loses what's in either passage.
+  claim every method {
+    keeps_writing(@rewrite, old @rewrite) and keeps_writing(@original, old @original)
+  }
 
 // Starts at the writing if the original has any letters.
 pub fn App.new(original: [Char], take words: Lexicon) -> App {
