@@ -3,7 +3,7 @@ import ./completions { completions }
 import ./draft { Draft, has_same_locks }
 import ./editor { Command, Editor, Refusal, keeps_writing }
 import ./endings { endings, is_near_end }
-import ./letters { letters_in }
+import ./letters { Letter, letters_in, occurrences }
 import ./lexicon { Lexicon }
 import ./suggestion { Kind, Suggestion, adds_no_overdraft, is_anagram, is_sound }
 import ./supply { Supply }
@@ -98,6 +98,21 @@ pub fn App.run_search(edit self) {
 }
 
 pub fn App.supply(self) -> Supply { Supply.of(@original.draft.chars(), @rewrite.draft.chars()) }
+
+// Returns the account that's on the screen, which includes a suggestion that's being previewed.
+pub fn App.shown_supply(self) -> Supply {
+  claim every letter: Letter {
+    occurrences(@shown_draft().chars(), letter) + result.remaining(letter)
+      == occurrences(@original.draft.chars(), letter)
+  }
+
+  // Outside a preview, this is what tells her that she has finished.
+  claim if @choice is none {
+    result.is_used_up() == is_anagram(@original.draft.chars(), @rewrite.draft.chars())
+  }
+
+  Supply.of(@original.draft.chars(), @shown_draft().chars())
+}
 
 pub fn App.positions_of(self, kind: Kind) -> List<Size> {
   var positions = List<Size>()

@@ -59,21 +59,48 @@ pub fn Supply.letters(self) -> List<Letter> {
     if @remaining(letter) != 0 { result.has(letter) }
   }
 
+  claim every letter: Letter { result.count(other => other == letter) <= 1 }
+
   @counts.keys().sorted()
 }
 
 // Returns every copy of the letters that remain, in order.
 pub fn Supply.spare(self) -> List<Letter> {
   claim every letter: Letter { result.has(letter) == (@remaining(letter) > 0) }
+  claim every letter: Letter {
+    result.count(other => other == letter) == max(@remaining(letter), 0)
+  }
 
-  @letters().flat_map(letter => List.filled(max(@remaining(letter), 0), letter))
+  repeated(@letters(), letter => max(@remaining(letter), 0))
 }
 
 // Returns every copy of the letters that are overdrawn, in order.
 pub fn Supply.overdraft(self) -> List<Letter> {
   claim every letter: Letter { result.has(letter) == (@remaining(letter) < 0) }
+  claim every letter: Letter {
+    result.count(other => other == letter) == max(-@remaining(letter), 0)
+  }
 
-  @letters().flat_map(letter => List.filled(max(-@remaining(letter), 0), letter))
+  repeated(@letters(), letter => max(-@remaining(letter), 0))
+}
+
+fn repeated(letters: [Letter], times: fn(Letter) -> Size) -> List<Letter> {
+  var copies = List<Letter>()
+  for at, next in letters {
+    invariant every letter: Letter {
+      copies.count(other => other == letter)
+        == letters[..at].count(other => other == letter) * times(letter)
+    }
+
+    copies.append(List.filled(times(next), next))
+  }
+
+  copies
+}
+
+// Returns how many copies of a letter are flagged.
+spec fn flagged(text: [Char], flags: [Bool], letter: Letter) -> Int {
+  range_list(0, min(text.size, flags.size)).count(at => flags[at] and letter_of(text[at]) == letter)
 }
 
 // Returns, for each character of `text`, whether it's a letter that `other` has no copy left to
@@ -87,11 +114,20 @@ pub fn unpaired(text: [Char], other: [Char]) -> List<Bool> {
         and occurrences(text[..at], letter) >= occurrences(other, letter))
   }
 
+  // So what hasn't faded is just what's left, and what's marked is just the overdraft.
+  claim every letter: Letter {
+    flagged(text, result, letter) == max(occurrences(text, letter) - occurrences(other, letter), 0)
+  }
+
   var partners = Supply.of(other, []), flags = List<Bool>()
   for at, char in text {
     invariant flags.size == at
     invariant every letter: Letter {
       partners.remaining(letter) == occurrences(other, letter) - occurrences(text[..at], letter)
+    }
+
+    invariant every letter: Letter {
+      flagged(text, flags, letter) == max(-partners.remaining(letter), 0)
     }
 
     flags.push(letter_of(char) is some(letter) and partners.remaining(letter) <= 0)

@@ -10,7 +10,6 @@ import ./letters { letters_in }
 import ./layout { Layout }
 import ./offers
 import ./passages
-import ./supply { Supply }
 import ./theme
 
 // `first_row` is how far the original has been scrolled.
@@ -53,7 +52,7 @@ fn pasting_screen(state: App, columns: Size, rows: Size) {
 }
 
 fn writing_screen(edit screen: Screen, columns: Size, rows: Size) {
-  left = Supply.of(screen.app.original.draft.chars(), screen.app.shown_draft().chars())
+  left = screen.app.shown_supply()
   footer = footer_rows(screen.app, columns)
   needs = Needs {
     original: Layout.new(screen.app.original.draft.chars(), columns).rows.size,

@@ -285,7 +285,7 @@ test "the passages, the fading and the counts agree after any keys" (strokes: St
   for stroke in strokes {
     frame = player.press(stroke.keys)
     (source, rewrite) = (section(frame, "Original"), section(frame, "Your passage"))
-    var is_exact = true
+    var is_exact = true, is_overdrawn = false
     for letter in "deimortyz".chars {
       remaining = copies(source, letter) - copies(rewrite, letter)
       expect ledger_count(frame, letter) == remaining
@@ -293,11 +293,13 @@ test "the passages, the fading and the counts agree after any keys" (strokes: St
       expect copies(source, letter, theme.faded) == copies(source, letter) - max(remaining, 0)
       expect copies(rewrite, letter, theme.overdrawn) == max(-remaining, 0)
       is_exact = is_exact and remaining == 0
+      is_overdrawn = is_overdrawn or remaining < 0
     }
 
-    if frame.text().contains("A perfect anagram") {
-      expect is_exact and not frame.text().contains("preview")
-    }
+    text = frame.text()
+    expect text.contains("A perfect anagram") == (is_exact and not text.contains("preview"))
+    expect text.contains("would use every letter") == (is_exact and text.contains("preview"))
+    expect text.contains("Overdrawn") == is_overdrawn
   }
 }
 
@@ -334,7 +336,7 @@ test "any events can be drawn at any size, and leave her writing and overdraft i
   if columns >= 20 and rows >= 2 {
     player.expect_writing_in(frame)
     state = player.screen.app
-    debts = Supply.of(state.original.draft.chars(), state.shown_draft().chars()).overdraft()
+    debts = state.shown_supply().overdraft()
     if state.stage is :writing and not debts.is_empty() {
       expect frame.text().contains("Overdrawn")
     }
