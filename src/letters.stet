@@ -46,6 +46,9 @@ pub fn end_of_marks(text: [Char], at: Size) -> Size {
 
 // A word is a run of these characters, so "don't" is one word and "well-read" is two.
 pub fn is_word_part(char: Char) -> Bool {
+  claim if Int(char) < 128 { result == (char is 'a'..='z' | 'A'..='Z' | '\'') }
+  claim if letter_of(char) is not none { result }
+
   letter_of(char) is not none or is_apostrophe(char) or is_mark(char)
 }
 
@@ -67,6 +70,8 @@ pub fn clean(text: Str) -> List<Char> {
 }
 
 pub fn text_of(chars: [Char]) -> Text {
+  claim result.char_list() == chars
+
   var text = ""
   for char in chars { text.push_char(char) }
   text
