@@ -1,0 +1,78 @@
+import extra/tui { Key, Mods }
+import ./letters { text_of }
+import ./lexicon { Lexicon }
+
+fn App.press(edit self, key: Key, mods: Mods = :plain) {
+  expect handle(edit self, :key(key, mods), 80)
+}
+
+fn app_with(written: Str) -> App {
+  var app = App.new(clean("Dormitory"), Lexicon.parse("dirty dirt dry room my rod riot"))
+  app.perform(:insert(clean(written)))
+  app
+}
+
+// Returns the passage that the keys edit, with a bar at the cursor.
+fn App.with_cursor(self) -> Text {
+  (chars, cursor) = (@focused_draft().chars(), @focused_draft().cursor)
+  text_of(chars[..cursor] + ['|'] + chars[cursor..])
+}
+
+// What each key makes of "one th|ree two".
+const edits: List<(Key, Mods, Str)> = [
+  (:left, :plain, "one t|hree two"),
+  (:right, :plain, "one thr|ee two"),
+  (:left, :ctrl, "one |three two"),
+  (:right, :ctrl, "one three| two"),
+  (:home, :plain, "|one three two"),
+  (:end, :plain, "one three two|"),
+  (:up, :plain, "|one three two"),
+  (:down, :plain, "one three two|"),
+  (:char('x'), :plain, "one thx|ree two"),
+  (:enter, :alt, "one th\n|ree two"),
+  (:backspace, :plain, "one t|ree two"),
+  (:delete, :plain, "one th|ee two"),
+  (:char('w'), :ctrl, "one |ree two"),
+  (:char('u'), :ctrl, "|ree two"),
+]
+
+test "each editing key does its job in either passage, and Ctrl-Z and Ctrl-Y undo and redo it" {
+  var app = each(app_with(""), App.new([], Lexicon.parse("a")))
+  app.perform(:insert(clean("one three two")))
+  app.perform(:move_to(6))
+  (key, mods, expected) = each(edits)
+  app.press(key, mods)
+  expect app.with_cursor() == expected
+  if expected.replace("|", "") != "one three two" {
+    app.press(:char('z'), :ctrl)
+    expect app.with_cursor() == "one th|ree two"
+    app.press(:char('y'), :ctrl)
+    expect app.with_cursor() == expected
+  }
+}
+
+test "Tab and Down choose the next suggestion, and Shift-Tab and Up the one before" {
+  var app = app_with("d")
+  app.press(:tab)
+  app.press(each(Key.tab, :down))
+  expect app.choice == 1
+
+  (key, mods) = each((Key.tab, Mods.shift), (:up, :plain))
+  app.press(key, mods)
+  app.press(key, mods)
+  expect app.choice == app.suggestions.size - 1 and app.with_cursor() == "d|"
+}
+
+test "Left and Right go round the kinds of suggestion" {
+  var app = app_with("rod ")
+  app.press(:tab)
+  for (key, kind) in [
+    (Key.left, "swap"),
+    (:left, "ending"),
+    (:right, "swap"),
+    (:right, "completion"),
+  ] {
+    app.press(key)
+    expect app.chosen()?.kind.name == kind
+  }
+}
