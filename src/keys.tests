@@ -59,6 +59,7 @@ test "Tab and Down choose the next suggestion, and Shift-Tab and Up the one befo
 
   (key, mods) = each((Key.tab, Mods.shift), (:up, :plain))
   app.press(key, mods)
+  expect app.choice == 0
   app.press(key, mods)
   expect app.choice == app.suggestions.size - 1 and app.with_cursor() == "d|"
 }

@@ -8,6 +8,7 @@ import ./lexicon { Lexicon }
 const up = "\x1b[A"
 const down = "\x1b[B"
 const right = "\x1b[C"
+const page_up = "\x1b[5~"
 const page_down = "\x1b[6~"
 const escape = "\x1b"
 const lock = "\x0b"
@@ -83,6 +84,14 @@ test "a ledger with no room for every letter keeps the overdrawn ones" {
   expect player.press("z").text().contains("-1")
 }
 
+test "a ledger of two bands keeps each count under its letter, and drops used-up letters first" {
+  var player = Player.new("abc" + "d".repeat(100) + "efgh", (20, 24))
+  frame = player.press("az")
+  expect frame.text()
+    .contains("   b   c   d   e\n   1   1 100   1\n   f   g   h   z\n   1   1   1  -1\n")
+  expect copies(section(frame, "Letters left")[..4], 'z', theme.danger) == 1
+}
+
 test "the anagram is perfect only when the letters match exactly" {
   (typed, is_perfect) =
     each(("Dirty room!", true), ("dirty roo", false), ("dirty rooms", false), ("dirty roam", false))
@@ -98,6 +107,28 @@ test "the gauges warn as the vowels run out and the awkward letters pile up" {
   expect later.contains("starved") and later.contains("heavy         no u for a q! q b×2")
 }
 
+test "each level of a gauge has its color, and the bar grows with the share" {
+  (original, title, bar, label, style) = each(
+    ("strength", "Vowels", 4, "starved", theme.danger),
+    ("strands one", "Vowels", 9, "running short", theme.caution),
+    ("beast", "Vowels", 12, "enough", theme.good),
+    ("aerie", "Vowels", 20, "too many", theme.caution),
+    ("beast", "Awkward", 6, "light", theme.good),
+    ("bat", "Awkward", 10, "heavy", theme.caution),
+    ("quiz", "Awkward", 20, "clogged", theme.danger),
+  )
+  var player = Player.new(original)
+  row = section(player.press(""), "Letters left")[if title == "Vowels" { 2 } else { 3 }]
+  colored = row.filter(run => run.style == style).map(run => run.text).join("")
+  expect colored.trim() == "{"■".repeat(bar)} {label}"
+}
+
+test "a q is only warned of once there's no u for it" {
+  var player = Player.new("quiz")
+  expect not player.press("").text().contains("no u for a q")
+  expect player.press("u").text().contains("no u for a q")
+}
+
 test "a gauge's figure is on the same side of a limit as its warning" {
   var player = Player.new("education")
   expect player.press("").text().contains("too many      56% of what's left")
@@ -111,6 +142,32 @@ test "a locked word is marked, and refuses edits until it's unlocked" {
   expect player.written() == "dirty roo"
   _ = player.press("{undo}{undo}")
   expect player.written() == "dirty [room]"
+}
+
+test "a locked word that's overdrawn shows both" {
+  var player = Player.new("Dormitory")
+  frame = player.press("zz{lock}")
+  expect styled_below(frame, "Your passage", Style { ..theme.overdrawn, underline: true }) == "zz"
+  expect frame.cursor == (3, 3)
+}
+
+test "only a suggestion that finishes has a star, and the others are marked by their effect" {
+  (original, word, mark) = each(
+    ("room", "room", "★"),
+    ("zest rate", "zest", "▲"),
+    ("toto", "to", "·"),
+    ("stretch", "set", "▽"),
+  )
+  var player = Player.new(original, list: word)
+  expect first_offers(player.press("")).starts_with("{mark} {word}")
+}
+
+test "the chosen suggestion is highlighted, even if its column has one row" {
+  var player = Player.new("Dormitory", (80, each(12, 24)))
+  for _ in 0..5 {
+    frame = player.press("\t")
+    expect ui.highlighted_text(frame).trim() == player.screen.app.chosen()?.label
+  }
 }
 
 test "Tab previews a completion, Enter takes it and undo takes it back" {
@@ -151,6 +208,18 @@ test "endings appear when the typing pauses, and one finishes the anagram" {
   expect player.pause().text().contains("★ dirty")
   expect player.press("\t\r").text().contains("A perfect anagram")
   expect player.written() == "moor dirty"
+}
+
+test "the search waits until there has been no key for a fifth of a second" {
+  var player = Player.new("Dormitory")
+  for key in ["m", "o", "o", "r"] {
+    _ = player.press(key)
+    player.session.advance(150ms)
+    expect player.press("").text().contains("Searching…")
+  }
+
+  player.session.advance(50ms)
+  expect player.press("").text().contains("★ dirty")
 }
 
 test "Tab doesn't wait for the pause, and an edit takes the endings away" {
@@ -225,6 +294,7 @@ test "a long original scrolls, and a long draft follows the cursor" {
   expect player.press("").text().contains("first")
   frame = player.press(page_down.repeat(40) + "x\r".repeat(30) + "zed").text()
   expect frame.contains("last") and frame.contains("zed") and not frame.contains("first")
+  expect player.press(page_up.repeat(40)).text().contains("first")
 }
 
 test "a row of emoji doesn't push letters off the screen" {
