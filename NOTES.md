@@ -1,9 +1,10 @@
 # Notes
 
 ## Open questions
-- **Should the work be saved?** The brief doesn't say, so the program writes no file. It prints the new passage when it ends, and she can paste that back in. Locks aren't kept.
+- **Should the work be saved?** The brief doesn't say, so the program writes no file. It prints the new passage when it ends, and she can paste that back in. Locks aren't kept, and if she closes the terminal's window there's nowhere to print, so the passage is lost.
 - **Does a lock stop her own typing too?** The brief only binds suggestions. Here a locked word can't be changed by any edit until she unlocks it, so a held Backspace stops at it.
 - **How near is "near the end"?** Here it's 24 letters left, or fewer.
+- **Is a Hangul vowel or final that forms no modern syllable a letter?** Here it's counted, but it's drawn on the character before it, so it can't fade or turn red by itself.
 
 ## Rules that must always hold
 1. For every letter, the number I've used plus the number remaining is the number in the original. If I use too many, I'm shown the overdraft.
