@@ -27,6 +27,12 @@ test "a locked word is never swapped, though another copy of it may be" {
   expect outcomes("cat cats", "cat [cat]", "cats") == ["cats [cat]"]
 }
 
+test "no part of a locked Hindi word is swapped" {
+  var current = draft_of("किताब")
+  expect current.toggle_lock()
+  expect swaps(clean("किताब घर"), current, Lexicon.parse("घर कघर")).offers.is_empty()
+}
+
 test "a swap can mend an overdraft, or reduce it" {
   expect outcomes("Dormitory", "dizzy room", "dirty") == ["dirty room"]
   [offer] = offers("Dormitory", "dizzy zoom", "dirty") else panic("there should be one")
