@@ -1,3 +1,4 @@
+import unicode
 import ./fixtures { draft_of, marked }
 import ./letters { clean }
 
@@ -32,6 +33,15 @@ test "a lock goes on and off the whole word at the cursor" {
   draft.move_to(each(2..=7))
   expect draft.toggle_lock() and marked(draft) == "I [don't] know"
   expect draft.toggle_lock() and marked(draft) == "I don't know"
+}
+
+test "no letter or mark of any script ends a word, so a lock covers both sides of it" {
+  for code in 0..0x20000 {
+    char = Char.of(u32(code)) else continue
+    if unicode.category(char).label[0] is not 'L' | 'M' { continue }
+    var draft = Draft.new(['a', char, 'b'])
+    expect draft.toggle_lock() and marked(draft) == "[a{char}b]"
+  }
 }
 
 test "there's nothing to lock away from a word" {
