@@ -49,7 +49,12 @@ pub fn is_word_part(char: Char) -> Bool {
   claim if Int(char) < 128 { result == (char is 'a'..='z' | 'A'..='Z' | '\'') }
   claim if letter_of(char) is not none { result }
 
-  letter_of(char) is not none or is_apostrophe(char) or is_mark(char)
+  letter_of(char) is not none or is_apostrophe(char) or is_mark(char) or is_spacing_mark(char)
+}
+
+// This is written beside its letter, as many of the vowel signs of Indian scripts are.
+fn is_spacing_mark(char: Char) -> Bool {
+  Int(char) >= 128 and unicode.category(char) is :spacing_mark
 }
 
 // Returns typed, pasted or loaded text in the form that the editor keeps. Every line ends in LF,
