@@ -66,6 +66,12 @@ test "used letters fade from the original, and come back when they're erased" {
   expect styled_below(player.press(backspace), "Original", theme.strong) == "omory"
 }
 
+test "when every letter that she can see has faded, none is left" {
+  (original, typed) = each(("a\u{1112}\u{119e}\u{11ab}", "\u{1112}a"), ("a\u{3164}b", "ba"))
+  var player = Player.new(original)
+  expect player.press(typed).text().contains("A perfect anagram")
+}
+
 test "overdrawn letters are marked in the new passage" {
   var player = Player.new("Dormitory")
   expect styled_below(player.press("dizzy odd"), "Your passage", theme.overdrawn) == "zzdd"
