@@ -10,6 +10,9 @@ pub fn letter_of(char: Char) -> Letter? {
   claim if char is 'A'..='Z' { result is some(letter) and Int(letter) == Int(char) + 32 }
   claim if Int(char) < 128 and char is not 'a'..='z' | 'A'..='Z' { result is none }
 
+  // A mark is drawn in the style of the character before it, so it could never fade by itself.
+  claim if is_mark(char) { result is none }
+
   if Int(char) < 128 {
     return if char is 'a'..='z' | 'A'..='Z' { char.lower_ascii() } else { none }
   }
