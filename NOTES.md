@@ -4,7 +4,7 @@
 - **Should the work be saved?** The brief doesn't say, so the program writes no file. It prints the new passage when it ends, and she can paste that back in. Locks aren't kept, and if she closes the terminal's window there's nowhere to print, so the passage is lost.
 - **Does a lock stop her own typing too?** The brief only binds suggestions. Here a locked word can't be changed by any edit until she unlocks it, so a held Backspace stops at it.
 - **How near is "near the end"?** Here it's 24 letters left, or fewer.
-- **Is a Hangul vowel or final that forms no modern syllable a letter?** Here it's counted, but it's drawn on the character before it, so it can't fade or turn red by itself.
+- **Should marks that some alphabets treat as letters be counted?** Here every mark is free, like an accent. So й spends an и, and a Hindi vowel sign spends nothing, and nor does a Hangul vowel or final that forms no modern syllable. Counting them would need a way to fade a mark apart from the letter that it's drawn on.
 
 ## Rules that must always hold
 1. For every letter, the number I've used plus the number remaining is the number in the original. If I use too many, I'm shown the overdraft.
@@ -17,7 +17,7 @@
 8. I can see where I'm writing, and that I'm overdrawn, on any terminal of at least 20 columns by 2 rows.
 
 ## Other rules
-- Case and accents are ignored, so É spends an e. A letter of any other alphabet, or one like ø or ß, is counted as itself. Typeset ligatures such as ﬁ are spelled out. Everything else is free.
+- Case and accents are ignored, so É spends an e. A letter of any other alphabet, or one like ø or ß, is counted as itself. Typeset ligatures such as ﬁ are spelled out. Everything else is free, including a letter that can't be seen.
 - The first copies of a letter fade from the original, and the last copies in the new passage are the overdraft.
 - A word is a run of letters, their accents or vowel signs, and apostrophes, so "don't" is one and "well-read" is two.
 - The gauges read only the letters a to z that remain. A y is half a vowel. Vowels are running short under 33%, starved under 25%, and too many over 55%.

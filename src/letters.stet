@@ -17,8 +17,10 @@ pub fn letter_of(char: Char) -> Letter? {
     return if char is 'a'..='z' | 'A'..='Z' { char.lower_ascii() } else { none }
   }
 
-  // Unicode classes one of the apostrophes as a letter.
-  if is_apostrophe(char) or not unicode.is_letter(char) { return none }
+  if not unicode.is_letter(char) { return none }
+
+  // Unicode's letters include an apostrophe, and some parts of Hangul that can't be seen apart.
+  if is_apostrophe(char) or is_mark(char) or unicode.is_default_ignorable(char) { return none }
   unicode.fold_char(without_accents(char))
 }
 

@@ -2,7 +2,7 @@
 import extra/tui
 import extra/tui { Frame, Style }
 import ./fixtures { marked }
-import ./letters { clean, is_mark }
+import ./letters { clean }
 import ./lexicon { Lexicon }
 
 const up = "\x1b[A"
@@ -395,8 +395,7 @@ fn Player.expect_writing_in(self, frame: Frame) {
   wrapped = Layout.new(passage.chars(), frame.columns - 2)
   span = wrapped.rows[wrapped.place_of(passage.cursor).1]
   row = cursor_row(frame) else panic("there's no cursor in {frame.text()}")
-  expect letters_in(row.char_list()).filter(letter => not is_mark(letter))
-    == letters_in(passage.chars_in(span)).filter(letter => not is_mark(letter))
+  expect letters_in(row.char_list()) == letters_in(passage.chars_in(span))
 }
 
 test "any events can be drawn at any size, and leave her writing and overdraft in view" (
