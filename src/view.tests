@@ -150,6 +150,13 @@ test "a locked word is marked, and refuses edits until it's unlocked" {
   expect player.written() == "dirty [room]"
 }
 
+test "an emoji isn't a word, so it can't be locked" {
+  var player = Player.new("Dormitory")
+  expect player.press("dirty ❤\u{fe0f}{lock}").text().contains("Put the cursor on a word")
+  _ = player.press(backspace)
+  expect player.written() == "dirty "
+}
+
 test "a locked word that's overdrawn shows both" {
   var player = Player.new("Dormitory")
   frame = player.press("zz{lock}")
