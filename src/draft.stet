@@ -1,5 +1,5 @@
 // A passage that's being written, with its cursor and its locked words.
-import ./letters { is_mark, is_word_part }
+import ./letters { is_mark, is_word_part, letter_of }
 
 // The first character of a locked word is marked apart from the rest, so that the locked cells by
 // themselves say where each locked word begins.
@@ -78,9 +78,12 @@ fn is_sound_at(cells: [Cell], seam: Size) -> Bool {
 pub fn Draft.toggle_lock(edit self) -> Bool {
   claim @chars() == (old self).chars()
   spec target = old @word_at(@cursor)
-  claim result == (target.start < target.end)
+
+  // Without a letter, there might be nothing on the screen to show the lock.
+  claim result == any at in target.start..target.end { letter_of(@cells[at].char) is not none }
   claim every at, cell in @cells {
-    (cell.is_locked() != (old @cells)[at].is_locked()) == (target.start <= at < target.end)
+    (cell.is_locked() != (old @cells)[at].is_locked())
+      == (result and target.start <= at < target.end)
   }
 
   word = @word_at(@cursor)
