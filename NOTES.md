@@ -19,7 +19,7 @@
 ## Other rules
 - Case and accents are ignored, so É spends an e. A letter of any other alphabet, or one like ø or ß, is counted as itself. Typeset ligatures such as ﬁ are spelled out. Everything else is free, including a letter that can't be seen.
 - The first copies of a letter fade from the original, and the last copies in the new passage are the overdraft.
-- A word is a run of letters, their accents or vowel signs, and apostrophes, so "don't" is one and "well-read" is two.
+- A word is a run of letters, their accents or vowel signs, and apostrophes, so "don't" is one and "well-read" is two. It has at least one letter.
 - The gauges read only the letters a to z that remain. A y is half a vowel. Vowels are running short under 33%, starved under 25%, and too many over 55%.
 - A j, q, x or z has 4 points of awkwardness, a k or v has 2, and a b, f, g, p or w has 1. The remainder is heavy over 25 points in 100 letters, and clogged over 45.
 - Those limits apply to the exact shares. The vowels' figure is rounded away from 50%, so that it agrees with its warning: 55.6% reads "too many, 56%".

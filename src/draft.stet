@@ -87,7 +87,7 @@ pub fn Draft.toggle_lock(edit self) -> Bool {
   }
 
   word = @word_at(@cursor)
-  if word.start == word.end { return false }
+  if @cells[word.start..word.end].all(cell => letter_of(cell.char) is none) { return false }
 
   was_locked = @cells[word.start].is_locked()
   @cells = List.filled_by(@cells.size, at => {
