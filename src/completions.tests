@@ -39,6 +39,8 @@ test "a completion follows the case, quotes and punctuation around it" {
     ("dirty 'ro", "dirty 'room "),
     (`dirty "`, `dirty "room `),
     (`"dirty"`, `"dirty" room `),
+    ("'dirty,'", "'dirty,' room "),
+    ("dirty ❤\u{fe0f}", "dirty ❤\u{fe0f} room "),
   )
   expect outcomes("Dormitory", written, "room") == [expected]
 }

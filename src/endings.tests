@@ -18,6 +18,10 @@ test "an ending goes at the end, wherever the cursor is" {
   expect found.offers.map(offer => marked(offer.outcome)) == ["Dirty! Room"]
 }
 
+test "an ending follows an opening single quote with no space" {
+  expect outcomes("Dormitory", "dirty '", "room") == ["dirty 'room"]
+}
+
 test "there's no ending for an overdrawn or a finished draft" {
   expect outcomes("Dormitory", each("dirty z", "dirty room"), "room").is_empty()
 }
