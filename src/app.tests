@@ -108,3 +108,21 @@ test "taking the first suggestion each time finishes a real passage" {
 
   expect app.supply().is_used_up()
 }
+
+test "every kind of suggestion is spaced and capitalized to suit every kind of quote" {
+  (open, close) = each(("'", "'"), ("‘", "’"), (`"`, `"`), ("“", "”"))
+  (written, added) = each(
+    ("dirty {open}", "room"),
+    ("dirty ({open}", "room"),
+    ("dirty. {open}", "Room"),
+    ("{open}dirty,{close}", " room"),
+    ("{open}dirty,{close} ", "room"),
+    ("{open}dirty!{close}", " Room"),
+    ("{open}dirty!{close} ", "Room"),
+  )
+  (kind, typed) = each((Kind.completion, "dirty"), (:ending, "dirty"), (:swap, "dirt"))
+  var app = App.new(clean("Dormitory"), Lexicon.parse("dirty room"))
+  app.perform(:insert(clean(written.replace("dirty", typed))))
+  app.run_search()
+  expect marked(app.suggestions[app.positions_of(kind)[0]].outcome).trim_end() == written + added
+}
