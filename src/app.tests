@@ -120,7 +120,7 @@ test "every kind of suggestion is spaced and capitalized to suit every kind of q
     ("{open}dirty!{close}", " Room"),
     ("{open}dirty!{close} ", "Room"),
   )
-  (kind, typed) = each((Kind.completion, "dirty"), (:ending, "dirty"), (:swap, "dirt"))
+  (kind, typed) = each((Kind.completion, "dirty"), (:ending, "dirty"), (:swap, "dizzy"))
   var app = App.new(clean("Dormitory"), Lexicon.parse("dirty room"))
   app.perform(:insert(clean(written.replace("dirty", typed))))
   app.run_search()

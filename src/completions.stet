@@ -24,7 +24,7 @@ pub fn completions(original: [Char], current: Draft, words: Lexicon) -> List<Sug
   heap = Balance.of(left.spare())
 
   best_words(words, typed, left, heap).map(found => {
-    var text = if word.start == word.end {
+    var text = if typed.is_empty() {
       written_at(current, span.start, found.text)
     } else {
       cased_like(typed, found.text)

@@ -97,17 +97,20 @@ pub fn without_quotes(current: Draft, word: Span) -> Span {
 // Returns new words as they'd be written at this position, with a space first if they need one, and
 // a capital if they begin a sentence.
 pub fn written_at(current: Draft, position: Size, words: Str) -> List<Char> {
-  earlier = current.cells[..position]
-  last_shown = earlier.last_where(cell => cell.char is not ' ' | '\n' | '"' | '“' | '”')?.char
+  earlier = current.chars_in(Span { start: 0, end: position })
+  last_shown = earlier.last_where(char => char is not ' ' | '\n' and not is_quote(char))
   begins_sentence = last_shown is none | some('.' | '!' | '?')
   text = if begins_sentence { capitalized(words) } else { words.char_list() }
-  if needs_space_after(earlier.map(cell => cell.char)) { [' '] + text } else { text }
+  if needs_space_after(earlier) { [' '] + text } else { text }
 }
 
-fn needs_space_after(text: [Char]) -> Bool {
-  last = text.last() else return false
+fn is_quote(char: Char) -> Bool { char is '"' | '“' | '”' | '‘' or is_apostrophe(char) }
 
-  // A straight quote closes a quotation if it's an even one.
+fn needs_space_after(text: [Char]) -> Bool {
+  // A single quote opens a quotation if it stands where a word could begin.
+  last = text.last_where(char => not is_apostrophe(char)) else return false
+
+  // A straight double quote closes a quotation if it's an even one.
   if last == '"' { return text.count(char => char == '"') % 2 == 0 }
   last is not ' ' | '\n' | '(' | '[' | '“' | '‘' | '-' | '—' | '/'
 }
