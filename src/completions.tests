@@ -55,6 +55,11 @@ test "a typed apostrophe has to be in the word" {
   expect outcomes("well west", "we’", "west we'll") == ["we'll "]
 }
 
+test "a word that begins with an apostrophe is completed, with just the one" {
+  (written, expected) = each(("'T", "'Twas "), ("so ’tw", "so ’twas "), ("so '", "so 'twas "))
+  expect outcomes("so it was", written, "'twas") == [expected]
+}
+
 test "a locked word isn't completed, and nor is the middle of a word" {
   expect outcomes("cats", "[cat]", "cats").is_empty()
   var current = draft_of("cat")
