@@ -109,6 +109,15 @@ test "taking the first suggestion each time finishes a real passage" {
   expect app.supply().is_used_up()
 }
 
+test "no kind of suggestion doubles a word's first apostrophe, or leaves out its capital" {
+  (kind, written) =
+    each((Kind.completion, each("", "'")), (:ending, each("", "'")), (:swap, each("Tis", "'Tis")))
+  var app = App.new(clean("swat"), Lexicon.parse("'twas"))
+  app.perform(:insert(clean(written)))
+  app.run_search()
+  expect marked(app.suggestions[app.positions_of(kind)[0]].outcome).trim_end() == "'Twas"
+}
+
 test "every kind of suggestion is spaced and capitalized to suit every kind of quote" {
   (open, close) = each(("'", "'"), ("‘", "’"), (`"`, `"`), ("“", "”"))
   (written, added) = each(

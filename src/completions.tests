@@ -1,5 +1,5 @@
 import ./fixtures { draft_of, marked }
-import ./letters { clean }
+import ./letters { clean, text_of }
 import ./plain { SmallLetter, SmallWord, lexicon_of, spelled, surplus, without }
 
 fn offers(original: Str, written: Str, words: Str) -> List<Suggestion> {
@@ -69,6 +69,13 @@ test "a locked word isn't completed, and nor is the middle of a word" {
 
 test "an overdraft of one letter doesn't stop words without it" {
   expect outcomes("Dormitory", "zz d", "dizzy dirt") == ["zz dirt "]
+}
+
+test "any start of any listed word is completed to that word" {
+  word = each("", "'") + each("a", "é", "कि") + each("", "'") + each("bc", "ñ'")
+  chars = clean(word)
+  typed = text_of(chars[..each(0..chars.size)])
+  expect outcomes("so {word}", "so {typed}", word) == ["so {word} "]
 }
 
 type Letters = List<SmallLetter> where it.size <= 12
