@@ -4,7 +4,8 @@ import ./draft { Draft, Span }
 import ./letters { letters_in }
 import ./lexicon { Lexicon, Word, covers, mask_of, spelling }
 import ./suggestion {
-  Edit, Effect, Suggestion, cased_like, is_sound, per_kind, propose, without_quotes, written_at,
+  Edit, Effect, Suggestion, follows_apostrophe, is_sound, per_kind, propose, without_quotes,
+  written_in,
 }
 import ./supply { Supply }
 
@@ -23,13 +24,8 @@ pub fn completions(original: [Char], current: Draft, words: Lexicon) -> List<Sug
   left.put_back(typed)
   heap = Balance.of(left.spare())
 
-  best_words(words, typed, left, heap).map(found => {
-    var text = if typed.is_empty() {
-      written_at(current, span.start, found.text)
-    } else {
-      cased_like(typed, found.text)
-    }
-
+  best_words(words, typed, follows_apostrophe(current, span), left, heap).map(found => {
+    var text = written_in(current, span, found.text)
     if span.end == current.cells.size { text.push(' ') }
 
     effect = effect_of(found, left, heap.without(found.balance).strain() - strain_now)
@@ -37,7 +33,13 @@ pub fn completions(original: [Char], current: Draft, words: Lexicon) -> List<Sug
   })
 }
 
-fn best_words(words: Lexicon, typed: [Char], left: Supply, heap: Balance) -> List<Word> {
+fn best_words(
+  words: Lexicon,
+  typed: [Char],
+  has_apostrophe: Bool,
+  left: Supply,
+  heap: Balance,
+) -> List<Word> {
   (prefix, prefix_letters) = (spelling(typed), letters_in(typed))
   available = mask_of(left.spare())
   var best = List<(Int, Size)>()
@@ -49,7 +51,7 @@ fn best_words(words: Lexicon, typed: [Char], left: Supply, heap: Balance) -> Lis
     if not heap.holds(word.balance) { continue }
     strain = heap.without(word.balance).strain()
     if best.size == per_kind and strain >= best[per_kind - 1].0 { continue }
-    if not word.fits(left) or not extends(word, prefix) { continue }
+    if not word.fits(left) or not extends(word, prefix, has_apostrophe) { continue }
 
     best.push((strain, position))
     best.sort()
@@ -59,8 +61,10 @@ fn best_words(words: Lexicon, typed: [Char], left: Supply, heap: Balance) -> Lis
   best.map(((_, position)) => words.words[position])
 }
 
-fn extends(word: Word, prefix: [Char]) -> Bool {
-  whole = spelling(word.text.char_list())
+// An apostrophe before the prefix may open a quotation, or be the word's own.
+fn extends(word: Word, prefix: [Char], has_apostrophe: Bool) -> Bool {
+  var whole = spelling(word.text.char_list())
+  if has_apostrophe and whole[0] == '\'' { _ = whole.remove(0) }
   whole.size > prefix.size and whole[..prefix.size] == prefix
 }
 

@@ -2,7 +2,7 @@
 import ./draft { Draft, Span }
 import ./lexicon { Lexicon, covers, mask_of }
 import ./phrases { Phrase, find_phrases }
-import ./suggestion { Edit, Suggestion, is_sound, per_kind, propose, written_at }
+import ./suggestion { Edit, Suggestion, is_sound, per_kind, propose, written_in }
 import ./supply { Supply }
 
 // The searches begin when this many letters are left.
@@ -63,7 +63,7 @@ pub fn phrase_text(phrase: Phrase, words: Lexicon) -> Text {
   phrase.map(position => words.words[position].text).join(" ")
 }
 
-fn closing_edit(current: Draft, text: Str) -> Edit {
-  end = current.cells.size
-  Edit { span: Span { start: end, end }, text: written_at(current, end, text) }
+pub fn closing_edit(current: Draft, text: Str) -> Edit {
+  span = Span { start: current.cells.size, end: current.cells.size }
+  Edit { span, text: written_in(current, span, text) }
 }

@@ -94,9 +94,24 @@ pub fn without_quotes(current: Draft, word: Span) -> Span {
   Span { start, end }
 }
 
-// Returns new words as they'd be written at this position, with a space first if they need one, and
-// a capital if they begin a sentence.
-pub fn written_at(current: Draft, position: Size, words: Str) -> List<Char> {
+pub fn follows_apostrophe(current: Draft, span: Span) -> Bool {
+  span.start > 0 and is_apostrophe(current.cells[span.start - 1].char)
+}
+
+// Returns words from the list as they'd be written in place of a span, which may be empty.
+pub fn written_in(current: Draft, span: Span, words: Str) -> List<Char> {
+  text = if span.start == span.end {
+    written_at(current, span.start, words)
+  } else {
+    cased_like(current.chars_in(span), words)
+  }
+
+  // An apostrophe that's there already serves for the one in a word such as 'twas.
+  if follows_apostrophe(current, span) and is_apostrophe(text[0]) { copy text[1..] } else { text }
+}
+
+// New words have a space first if they need one, and a capital if they begin a sentence.
+fn written_at(current: Draft, position: Size, words: Str) -> List<Char> {
   earlier = current.chars_in(Span { start: 0, end: position })
   last_shown = earlier.last_where(char => char is not ' ' | '\n' and not is_quote(char))
   begins_sentence = last_shown is none | some('.' | '!' | '?')
@@ -116,7 +131,7 @@ fn needs_space_after(text: [Char]) -> Bool {
 }
 
 // Returns a word in the case of the one that it replaces. A lone capital counts as an initial.
-pub fn cased_like(model: [Char], word: Str) -> List<Char> {
+fn cased_like(model: [Char], word: Str) -> List<Char> {
   capitals = model.count(char => unicode.is_upper(char))
   if capitals > 1 and not model.any(char => unicode.is_lower(char)) {
     return word.char_list().map(char => capital_of(char))
@@ -131,7 +146,10 @@ pub fn cased_like(model: [Char], word: Str) -> List<Char> {
 
 fn capitalized(word: Str) -> List<Char> {
   var chars = word.char_list()
-  if not chars.is_empty() { chars[0] = capital_of(chars[0]) }
+  if chars.find_where(char => not is_apostrophe(char)) is some(first) {
+    chars[first] = capital_of(chars[first])
+  }
+
   chars
 }
 
