@@ -29,6 +29,10 @@ test "a completion that uses the last letters is marked" {
   expect offers("Dormitory", "dirty r", "room")[0].effect == :finishes
 }
 
+test "a completion that finishes isn't crowded out by words that leave an easy remainder" {
+  expect completions(clean("certainly"), draft_of("c"), Lexicon.starter())[0].label == "certainly"
+}
+
 test "a completion follows the case, quotes and punctuation around it" {
   (written, expected) = each(
     ("", "Room "),
