@@ -82,6 +82,15 @@ test "any start of any listed word is completed to that word" {
   expect outcomes("so {word}", "so {typed}", word) == ["so {word} "]
 }
 
+test "when just one word's letters are left, the first completion finishes" {
+  set_time_limit(120s)
+  (words, typed) = (Lexicon.starter(), each(0, 1))
+  for word in words.words.filter(word => word.letters.size > 1) {
+    found = completions(word.letters, Draft.new(word.letters[..typed]), words)
+    expect found[0].effect == :finishes
+  }
+}
+
 type Letters = List<SmallLetter> where it.size <= 12
 type Prefix = List<SmallLetter> where it.size <= 1
 
