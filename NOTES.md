@@ -23,7 +23,7 @@
 - The gauges read only the letters a to z that remain. A y is half a vowel. Vowels are running short under 33%, starved under 25%, and too many over 55%.
 - A j, q, x or z has 4 points of awkwardness, a k or v has 2, and a b, f, g, p or w has 1. The remainder is heavy over 25 points in 100 letters, and clogged over 45.
 - Those limits apply to the exact shares. The vowels' figure is rounded away from 50%, so that it agrees with its warning: 55.6% reads "too many, 56%".
-- Completions are ranked by how easy a remainder they leave, and ties go to the earlier word in the list. Between words, any word that fits is a completion.
+- Completions are ranked by how easy a remainder they leave. No remainder is the easiest, and ties go to the earlier word in the list. Between words, any word that fits is a completion.
 - A word list's entries that aren't one word, such as "well-read", are left out. Of two that differ only in case, the lower-case one is kept.
 - An ending goes at the end of the passage, and treats the last word as finished. Endings with fewer words come first. They're sets of words in the list's order, with no regard to grammar.
 - If more than five endings are found, those that repeat another's longest word are the first to be left out.

@@ -33,6 +33,9 @@ pub fn completions(original: [Char], current: Draft, words: Lexicon) -> List<Sug
   })
 }
 
+// Whether a word leaves any letters, and then their strain. Lower is better.
+type Rank = (Bool, Int)
+
 fn best_words(
   words: Lexicon,
   typed: [Char],
@@ -41,19 +44,20 @@ fn best_words(
   heap: Balance,
 ) -> List<Word> {
   (prefix, prefix_letters) = (spelling(typed), letters_in(typed))
-  available = mask_of(left.spare())
-  var best = List<(Int, Size)>()
+  spare = left.spare()
+  available = mask_of(spare)
+  var best = List<(Rank, Size)>()
   for position, word in words.words {
     if not covers(available, word.mask) { continue }
     if word.letters.first_items(prefix_letters.size) != prefix_letters { continue }
 
     // The slower tests are only for a word that would make the list.
     if not heap.holds(word.balance) { continue }
-    strain = heap.without(word.balance).strain()
-    if best.size == per_kind and strain >= best[per_kind - 1].0 { continue }
+    rank = (word.letters.size < spare.size, heap.without(word.balance).strain())
+    if best.size == per_kind and rank >= best[per_kind - 1].0 { continue }
     if not word.fits(left) or not extends(word, prefix, has_apostrophe) { continue }
 
-    best.push((strain, position))
+    best.push((rank, position))
     best.sort()
     best.truncate(per_kind)
   }

@@ -120,7 +120,7 @@ test "the completions are the best five of a plain search, each with the right m
       else => :strains
     }
 
-    expected.push((strain, word.text, effect))
+    expected.push((if rest.is_empty() { -1 } else { strain }, word.text, effect))
   }
 
   best = expected.sorted_by(entry => entry.0).first_items(5).map(entry => (entry.1, entry.2))
