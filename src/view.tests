@@ -302,6 +302,13 @@ test "Up and Down move the cursor by rows" {
   expect player.written() == "aXbc\ndY"
 }
 
+test "Down doesn't come between a letter and its mark at the end of a row" {
+  var player = Player.new("Dormitory", (20, 24))
+  (first, marked_e) = ("a".repeat(17), "e\u{332}")
+  _ = player.press("{first}\r{marked_e.repeat(20)}\x01\x1b[1;5C{down}X")
+  expect player.written() == "{first}\n{marked_e.repeat(16)}X{marked_e.repeat(4)}"
+}
+
 test "a long original scrolls, and a long draft follows the cursor" {
   var player = Player.new("first\n" + "line\n".repeat(30) + "last")
   expect player.press("").text().contains("first")
