@@ -1,5 +1,5 @@
 import extra/tui { Key, Mods }
-import ./letters { text_of }
+import ./letters { is_mark, text_of }
 import ./lexicon { Lexicon }
 
 fn App.press(edit self, key: Key, mods: Mods = :plain) {
@@ -48,6 +48,31 @@ test "each editing key does its job in either passage, and Ctrl-Z and Ctrl-Y und
     expect app.with_cursor() == "one th|ree two"
     app.press(:char('y'), :ctrl)
     expect app.with_cursor() == expected
+  }
+}
+
+type Piece = Int where 0 <= it < 6
+type Columns = Int where 1 <= it <= 8
+
+test "no arrow key leaves the cursor between a character and its mark" (
+  pieces: List<Piece>,
+  columns: Columns,
+) {
+  texts = ["a", "e\u{332}", "❤\u{fe0f}", " ", "\n", "\u{332}"]
+  chars = clean(pieces.first_items(20).map(piece => texts[piece]).join(""))
+  positions = List.filled_by(chars.size + 1, at => at)
+  stops = positions.filter(at => at == 0 or not is_mark(chars.get(at) else ' '))
+  arrows: List<Key> = [:left, :right, :up, :down]
+  var app = App.new([], Lexicon.parse("a"))
+  app.perform(:insert(chars))
+  for from in stops {
+    for key in arrows {
+      for mods in [Mods.plain, :ctrl] {
+        app.perform(:move_to(from))
+        _ = handle(edit app, :key(key, mods), columns)
+        expect stops.has(app.focused_draft().cursor)
+      }
+    }
   }
 }
 
