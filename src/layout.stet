@@ -56,8 +56,12 @@ pub fn Layout.position_at(self, column: Int, row: Int) -> Size {
     if width > column { return at }
   }
 
-  // The end of any other row is the start of the next.
-  if row == @rows.size - 1 { span.end } else { span.end - 1 }
+  if row == @rows.size - 1 { return span.end }
+
+  // The end of any other row is the start of the next, so this goes before its last character.
+  var last = span.end - 1
+  while last > 0 and is_mark(@text[last]) { last -= 1 }
+  last
 }
 
 // Returns the first row to show in a window of this height, so that the position is near its
