@@ -129,6 +129,11 @@ test "each level of a gauge has its color, and the bar grows with the share" {
   expect colored.trim() == "{"■".repeat(bar)} {label}"
 }
 
+test "a narrow terminal still says that the vowels are starved" {
+  var player = Player.new("strength", (28, 24))
+  expect player.press("").text().contains("starved")
+}
+
 test "a q is only warned of once there's no u for it" {
   var player = Player.new("quiz")
   expect not player.press("").text().contains("no u for a q")
