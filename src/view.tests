@@ -134,6 +134,21 @@ test "a narrow terminal still says that the vowels are starved" {
   expect player.press("").text().contains("starved")
 }
 
+test "each warning can be read at every width, and is whole from 26 columns" {
+  (original, warning) = each(
+    ("strength", "starved"),
+    ("strands one", "running short"),
+    ("aerie", "too many"),
+    ("bat", "heavy"),
+    ("quiz", "clogged"),
+  )
+  columns = each(20..=50)
+  var player = Player.new(original, (columns, 24))
+  expect player.press("")
+    .text()
+    .contains(if columns < 26 { warning.first_bytes(8) } else { warning })
+}
+
 test "a q is only warned of once there's no u for it" {
   var player = Player.new("quiz")
   expect not player.press("").text().contains("no u for a q")
