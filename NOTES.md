@@ -30,5 +30,5 @@
 - A search does a bounded amount of work. If it finds nothing, the screen says whether it gave up or tried everything.
 - A swap that lets her finish comes with its closing phrase, and taking it makes both changes. Other swaps are offered if they shrink the overdraft or ease the gauges. Of a repeated word, only the last unlocked copy is tried.
 - Each word is offered its best swap alone. Neither the new word nor a word of the closing phrase has just the old word's letters, since that would free nothing.
-- A short terminal leaves out the counts of each letter, then the headings, the gauges, the suggestions, the keys and the original. A notice takes the place of the keys.
+- A short terminal leaves out the counts of each letter, then the headings, the gauges, the suggestions, the keys and the original. A notice takes the place of the keys. A narrow one shortens the gauges' bars before their warnings.
 - If the counts need more than two bands, the used-up letters are left out first and the overdrawn ones last. An overdraft that's too long to list in its row begins with its total.

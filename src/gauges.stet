@@ -68,16 +68,21 @@ pub fn verdict(left: Supply, is_preview: Bool, columns: Size) {
 
 // The reading at which a gauge's bar is full.
 const full_scale = 70
-const bar_width = 20
+const max_bar_width = 20
 
-pub fn balance_gauges(left: Supply) {
+// A gauge's title and its longest warning need this many columns, and its bar gets the rest.
+const words_width = 23
+
+pub fn balance_gauges(left: Supply, columns: Size) {
+  bar_width = (columns - words_width).clamp(0, max_bar_width)
   heap = Balance.of(left.spare())
   vowels = heap.vowel_reading()
-  gauge("Vowels ", vowels, vowels.map(reading => "{reading.percent}% of what's left") else "")
-  gauge("Awkward", heap.awkward_reading(), awkward_letters(left))
+  share = vowels.map(reading => "{reading.percent}% of what's left") else ""
+  gauge("Vowels ", vowels, share, bar_width)
+  gauge("Awkward", heap.awkward_reading(), awkward_letters(left), bar_width)
 }
 
-fn gauge(title: Str, reading: Reading?, detail: Str) {
+fn gauge(title: Str, reading: Reading?, detail: Str, bar_width: Size) {
   Reading { percent, level } =
     reading else return ui.label("{title} {"·".repeat(bar_width)}", theme.muted)
 

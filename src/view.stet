@@ -82,7 +82,7 @@ fn writing_screen(edit screen: Screen, columns: Size, rows: Size) {
   }
 
   if heights.ledger > 0 { gauges.ledger(left, columns) }
-  if heights.gauges > 0 { gauges.balance_gauges(left) }
+  if heights.gauges > 0 { gauges.balance_gauges(left, columns) }
   if heights.verdict > 0 { gauges.verdict(left, is_preview, columns) }
   offers.show(state, heights.offers, has_headings)
   theme.show_rows(footer.first_items(heights.footer))
