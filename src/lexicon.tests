@@ -4,6 +4,11 @@ test "words keep their order and spelling" {
   expect parsed("\u{feff}zoo\r\nLondon  café\n\ndon't") == ["zoo", "London", "café", "don't"]
 }
 
+test "any kind of space or line break separates words" {
+  gap = each("\u{a0}", "\u{3000}", "\u{2028}", "\r")
+  expect parsed("dirty{gap}room{gap}") == ["dirty", "room"]
+}
+
 test "entries that aren't one word are left out" {
   expect parsed("42 well-read a.m. ' ok") == ["ok"]
 }
