@@ -18,7 +18,7 @@ pub fn Lexicon.starter() -> Lexicon { Lexicon.parse(starter_words) }
 // Of two that differ only in case, it keeps the one in lower case.
 pub fn Lexicon.parse(text: Str) -> Lexicon {
   var words = List<Word>(), positions = Map<Text, Size>()
-  for entry in text.words() {
+  for entry in unicode.words(text) {
     word = Word.parse(entry) else continue
     lower = unicode.lower(word.text)
     if positions.get(lower) is some(position) {
