@@ -84,3 +84,7 @@ finish(7_200)
 fitting = ["".join(random.sample(LAST_LETTERS, random.randint(6, 10))) for _ in range(100_000)]
 use_words(fitting + [LAST_LETTERS[:12]])
 finish(100)
+
+# A file that isn't a word list may have a huge entry, and the search mustn't stall on it.
+use_words(["".join(random.choices(ENGLISH, k=2_000_000)), "and", "that", "is", "the", "only", "reason", "a"])
+finish(100)
