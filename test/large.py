@@ -85,6 +85,9 @@ fitting = ["".join(random.sample(LAST_LETTERS, random.randint(6, 10))) for _ in 
 use_words(fitting + [LAST_LETTERS[:12]])
 finish(100)
 
-# A file that isn't a word list may have a huge entry, and the search mustn't stall on it.
-use_words(["".join(random.choices(ENGLISH, k=2_000_000)), "and", "that", "is", "the", "only", "reason", "a"])
+# A file that isn't a word list may have huge entries. Whichever of the searches' quick tests one
+# gets past, it mustn't stall them.
+alphabets = [ENGLISH, LAST_LETTERS, "a", "z", "αβγρ"]
+huge = ["".join(random.choices(alphabet, k=2_000_000)) for alphabet in alphabets]
+use_words(huge + "a and that is the only reason".split())
 finish(100)
