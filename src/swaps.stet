@@ -115,9 +115,10 @@ fn swappable_words(current: Draft) -> List<Span> {
 fn shortfall(word: Word, left: Supply) -> Mask {
   var mask: Mask = 0
   for letter in word.letters {
-    if word.letters.count(other => other == letter) > left.remaining(letter) {
-      mask |= mask_of([letter])
-    }
+    // Few letters remain, so this saves counting all but a few of a huge word's.
+    bit = mask_of([letter])
+    if covers(mask, bit) { continue }
+    if word.letters.count(other => other == letter) > left.remaining(letter) { mask |= bit }
   }
 
   mask

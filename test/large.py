@@ -89,5 +89,5 @@ finish(100)
 # gets past, it mustn't stall them.
 alphabets = [ENGLISH, LAST_LETTERS, "a", "z", "αβγρ"]
 huge = ["".join(random.choices(alphabet, k=2_000_000)) for alphabet in alphabets]
-use_words(huge + "a and that is the only reason".split())
+use_words(huge + make_words(20_000))
 finish(100)
