@@ -51,6 +51,8 @@ pub fn App.new(original: [Char], take words: Lexicon) -> App {
 }
 
 pub fn App.start_writing(edit self) {
+  claim @rewrite == old @rewrite
+
   if letters_in(@original.draft.chars()).is_empty() {
     @notice = :no_letters
   } else {
@@ -60,11 +62,18 @@ pub fn App.start_writing(edit self) {
 }
 
 pub fn App.edit_original(edit self) {
+  claim @rewrite == old @rewrite
+
   @stage = :pasting
   @suggest()
 }
 
 pub fn App.perform(edit self, command: Command) {
+  claim if old @stage is :pasting { @rewrite == old @rewrite } else { @original == old @original }
+  claim if command is not :toggle_lock | :undo | :redo {
+    has_same_locks(@rewrite.draft, old @rewrite.draft)
+  }
+
   @suggestions.clear()
   refusal = match @stage {
     :pasting => @original.perform(command)
@@ -89,6 +98,8 @@ fn App.suggest(edit self) {
 
 // Runs the slow searches if they're due. What they find comes after the completions.
 pub fn App.run_search(edit self) {
+  claim @rewrite == old @rewrite
+
   if @search is not :due { return }
 
   closings = endings(@original.draft.chars(), @rewrite.draft, @words)
@@ -127,6 +138,8 @@ pub fn App.chosen(self) -> read Suggestion? { @suggestions[try @choice] }
 
 // Moves the choice forward or back through all the suggestions, and round at the ends.
 pub fn App.choose_next(edit self, step: Int) {
+  claim @rewrite == old @rewrite
+
   // So nothing can arrive later and move what she has chosen.
   @run_search()
   if @suggestions.is_empty() {
@@ -140,6 +153,8 @@ pub fn App.choose_next(edit self, step: Int) {
 
 // Moves the choice to the first suggestion of the next or the previous kind.
 pub fn App.choose_next_kind(edit self, step: Int) {
+  claim @rewrite == old @rewrite
+
   kind = @chosen()?.kind else return
   for _ in 0..@suggestions.size {
     @choose_next(step)
@@ -150,7 +165,11 @@ pub fn App.choose_next_kind(edit self, step: Int) {
   }
 }
 
-pub fn App.choose_nothing(edit self) { @choice = none }
+pub fn App.choose_nothing(edit self) {
+  claim @rewrite == old @rewrite
+
+  @choice = none
+}
 
 // Takes the chosen suggestion, as one step that can be undone.
 pub fn App.accept(edit self) {

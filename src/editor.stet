@@ -29,14 +29,16 @@ spec fn is_one_step_on(after: Editor, before: Editor) -> Bool {
 }
 
 // Returns whether the draft of `before` is still in `after`, at most with one character added, or
-// else is one undo or redo away. Either way, none of the earlier drafts is dropped.
+// else is one undo or redo away. Either way, none of the earlier drafts is dropped, and only a new
+// step drops what could be redone.
 pub spec fn keeps_writing(after: Editor, before: Editor) -> Bool {
   (cells, at) = (after.draft.cells, before.draft.cursor)
   is_intact = cells == before.draft.cells
     or (at < cells.size and cells[..at] + cells[at + 1..] == before.draft.cells)
   is_undone =
     is_one_step_on(before, after) and after.future == before.future + [Frozen.of(before.draft)]
-  (is_intact and after.past == before.past) or is_one_step_on(after, before) or is_undone
+  has_same_history = after.past == before.past and after.future == before.future
+  (is_intact and has_same_history) or is_one_step_on(after, before) or is_undone
 }
 
 pub fn Editor.new(take draft: Draft) -> Editor { Editor { draft } }
