@@ -1,6 +1,6 @@
 // Words that complete the one at the cursor, with the ones that leave the best balance first.
 import ./balance { Balance }
-import ./draft { Draft, Span }
+import ./draft { Draft, Span, keeps_all_but }
 import ./letters { letters_in }
 import ./lexicon { Lexicon, Word, covers, mask_of, spelling }
 import ./suggestion {
@@ -12,6 +12,11 @@ import ./supply { Supply }
 // Between words, every word that fits is a completion. Inside a word or on a locked one, none is.
 pub fn completions(original: [Char], current: Draft, words: Lexicon) -> List<Suggestion> {
   claim every offer in result { is_sound(offer, original, current) }
+
+  // A completion changes nothing but the word at the cursor.
+  claim every offer in result {
+    keeps_all_but(offer.outcome, current, current.word_at(current.cursor))
+  }
 
   word = current.word_at(current.cursor)
   if word.end != current.cursor { return [] }

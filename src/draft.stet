@@ -35,6 +35,14 @@ pub spec fn has_same_locks(a: Draft, b: Draft) -> Bool {
   a.cells.filter(cell => cell.is_locked()) == b.cells.filter(cell => cell.is_locked())
 }
 
+// Returns whether `after` has all that `before` has on each side of a span.
+pub spec fn keeps_all_but(after: Draft, before: Draft, span: Span) -> Bool {
+  rest = before.cells.size - span.end
+  span.start + rest <= after.cells.size
+    and after.cells[..span.start] == before.cells[..span.start]
+    and after.cells[after.cells.size - rest..] == before.cells[span.end..]
+}
+
 // Returns a draft that has no locks, with the cursor at its end.
 pub fn Draft.new(text: [Char]) -> Draft { Draft { cells: free_cells(text), cursor: text.size } }
 

@@ -28,6 +28,11 @@ pub fn endings(
     offer.kind is :ending and is_sound(offer, original, current)
   }
 
+  // An ending only adds to what she has written.
+  claim every offer in result.offers {
+    offer.outcome.cells.first_items(current.cells.size) == current.cells
+  }
+
   left = Supply.of(original, current.chars())
   if not is_near_end(left) or not left.overdraft().is_empty() { return Results {} }
 

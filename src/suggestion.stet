@@ -1,7 +1,7 @@
 // A change that's offered to the writer. The searches propose changes, and `propose` holds each one
 // to the rules, so the searches are free to be clever.
 import unicode
-import ./draft { Draft, Span, has_same_locks }
+import ./draft { Draft, Span, has_same_locks, keeps_all_but }
 import ./letters { Letter, is_apostrophe, letter_of, occurrences }
 import ./supply { Supply }
 
@@ -56,6 +56,7 @@ pub fn propose(
   effect: Effect,
 ) -> Suggestion {
   claim is_sound(result, original, current)
+  claim if edits is [change] { keeps_all_but(result.outcome, current, change.span) }
 
   must_finish = kind is :ending or effect is :finishes
   outcome = checked_outcome(original, current, edits, must_finish) catch breach {
@@ -70,8 +71,10 @@ type Breach = changes_a_lock | overdraws | does_not_finish
 
 fn checked_outcome(original: [Char], current: Draft, edits: [Edit], must_finish: Bool) -> Draft {
   var outcome = current
-  for change in edits {
+  for done, change in edits {
     invariant has_same_locks(outcome, current)
+    invariant if done == 0 { outcome == current }
+    invariant if done == 1 { keeps_all_but(outcome, current, edits[0].span) }
 
     if not outcome.replace(change.span, change.text) { fail Breach.changes_a_lock }
   }
@@ -88,6 +91,8 @@ fn checked_outcome(original: [Char], current: Draft, edits: [Edit], must_finish:
 
 // Returns a word's span without the single quotes around it, which a suggestion leaves in place.
 pub fn without_quotes(current: Draft, word: Span) -> Span {
+  claim word.start <= result.start and result.end <= word.end
+
   var start = word.start, end = word.end
   while start < end and letter_of(current.cells[start].char) is none { start += 1 }
   while start < end and is_apostrophe(current.cells[end - 1].char) { end -= 1 }
