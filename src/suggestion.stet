@@ -73,6 +73,8 @@ fn checked_outcome(original: [Char], current: Draft, edits: [Edit], must_finish:
   var outcome = current
   for done, change in edits {
     invariant has_same_locks(outcome, current)
+
+    // These are for the claim about a single edit, which starts from the draft as it is.
     invariant if done == 0 { outcome == current }
     invariant if done == 1 { keeps_all_but(outcome, current, edits[0].span) }
 
