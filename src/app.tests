@@ -126,6 +126,7 @@ test "every kind of suggestion is spaced and capitalized to suit every kind of q
     ("dirty. {open}", "Room"),
     ("{open}dirty,{close}", " room"),
     ("{open}dirty,{close} ", "room"),
+    ("{open}dirty—{close}", " room"),
     ("{open}dirty!{close}", " Room"),
     ("{open}dirty!{close} ", "Room"),
   )
