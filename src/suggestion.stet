@@ -129,12 +129,14 @@ fn written_at(current: Draft, position: Size, words: Str) -> List<Char> {
 fn is_quote(char: Char) -> Bool { char is '"' | '“' | '”' | '‘' or is_apostrophe(char) }
 
 fn needs_space_after(text: [Char]) -> Bool {
-  // A single quote opens a quotation if it stands where a word could begin.
+  if text.last() is some('-' | '—' | '/') { return false }
+
+  // A single quote opens a quotation if it follows a space or something else that opens.
   last = text.last_where(char => not is_apostrophe(char)) else return false
 
   // A straight double quote closes a quotation if it's an even one.
   if last == '"' { return text.count(char => char == '"') % 2 == 0 }
-  last is not ' ' | '\n' | '(' | '[' | '“' | '‘' | '-' | '—' | '/'
+  last is not ' ' | '\n' | '(' | '[' | '“' | '‘'
 }
 
 // Returns a word in the case of the one that it replaces. A lone capital counts as an initial.
