@@ -1,7 +1,7 @@
 # Notes
 
 ## Open questions
-- **Should the work be saved?** The brief doesn't say, so the program writes no file. It prints the new passage when it ends, and she can paste that back in. Locks aren't kept, and if she closes the terminal's window there's nowhere to print, so the passage is lost.
+- **Should the work be saved?** The brief doesn't say, so the program writes no file. It prints the new passage when it ends, and she can paste that back in. Locks aren't kept, and if she closes the terminal's window there's nowhere to print, so the passage is lost. It won't run with its output sent to a file, either. The alternative is to write the passage to a file when the terminal goes away, which needs a place for that file, and permission to write it.
 - **Does a lock stop her own typing too?** The brief only binds suggestions. Here a locked word can't be changed by any edit until she unlocks it, so a held Backspace stops at it.
 - **How near is "near the end"?** Here it's 24 letters left, or fewer.
 - **Should marks that some alphabets treat as letters be counted?** Here every mark is free, like an accent. So й spends an и, and a Hindi vowel sign spends nothing, and nor does a Hangul vowel or final that forms no modern syllable. Counting them would need a way to fade a mark apart from the letter that it's drawn on.
@@ -25,10 +25,11 @@
 - Those limits apply to the exact shares. The vowels' figure is rounded away from 50%, so that it agrees with its warning: 55.6% reads "too many, 56%".
 - Completions are ranked by how easy a remainder they leave. No remainder is the easiest, and ties go to the earlier word in the list. Between words, any word that fits is a completion.
 - A word list's entries that aren't one word, such as "well-read", are left out. Of two that differ only in case, the lower-case one is kept.
+- A suggestion gets a space before it if it needs one, and a capital if it begins a sentence. A word that's completed or swapped keeps its case, so a swap of "I" has a capital. An apostrophe that's already there serves for the first one of a word such as 'twas.
 - An ending goes at the end of the passage, and treats the last word as finished. Endings with fewer words come first. They're sets of words in the list's order, with no regard to grammar.
 - If more than five endings are found, those that repeat another's longest word are the first to be left out.
 - A search does a bounded amount of work. If it finds nothing, the screen says whether it gave up or tried everything.
 - A swap that lets her finish comes with its closing phrase, and taking it makes both changes. Other swaps are offered if they shrink the overdraft or ease the gauges. Of a repeated word, only the last unlocked copy is tried.
-- Each word is offered its best swap alone. Neither the new word nor a word of the closing phrase has just the old word's letters, since that would free nothing.
+- Each word is offered its best swap alone, and a new word that doesn't let her finish is offered only in its best place. Neither the new word nor a word of the closing phrase has just the old word's letters, since that would free nothing.
 - A short terminal leaves out the counts of each letter, then the headings, the gauges, the suggestions, the keys and the original. A notice takes the place of the keys. A narrow one shortens the gauges' bars before their warnings.
 - If the counts need more than two bands, the used-up letters are left out first and the overdrawn ones last. An overdraft that's too long to list in its row begins with its total.

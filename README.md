@@ -10,7 +10,7 @@ Paste a passage, press Enter, and start writing. Used letters fade from the orig
     echo dirty room moor > words.txt
     tmp/main --words words.txt passage.txt     # type "dirty ", then Tab and Enter
 
-A word list is UTF-8, with spaces or lines between its words, and does best with its commonest words first. Without one, a built-in list of about 4,500 is used. Nothing is saved: your passage is printed when you quit, and you can paste it back in later.
+A word list is UTF-8, with spaces or lines between its words, and does best with its commonest words first. Without one, a built-in list of about 4,500 is used. Nothing is saved: your passage is printed when you quit, and you can paste it back in later. Closing the terminal's window loses it. The program's input and output both have to be the terminal, and not a pipe or a file.
 
 | Key | What it does |
 |-|-|
@@ -28,8 +28,9 @@ The proofs cover calls that return. They stop at the values that the screen is d
 
 - For every letter, the number used plus the number remaining is the original's count, with an overdraft as a negative remainder. That holds for a preview too. The lists of spare and overdrawn letters have just that many copies of each. Outside a preview, the letters count as used up just when the two passages have the same ones.
 - The copies of a letter that are picked to fade are the first ones, and as many stay unfaded as you have left. Those picked as overdrawn are the ones past the original's count. Which passages the screen asks about is only tested.
-- A lock covers one whole word. Typing and erasing leave the locked words as they were, with nothing joined to them. So does taking a suggestion, which gives exactly the passage that was previewed.
-- After any one action, each passage is as it was, has one more character, or is one undo or redo from what it was. Undo goes back a step whenever there is one, and no earlier step is dropped. How typing is grouped into steps is only tested.
+- A lock covers one whole word, and can be set just on a word that has a letter. Typing and erasing leave the locked words as they were, with nothing joined to them. So does taking a suggestion, which gives exactly the passage that was previewed.
+- Previewing, searching and correcting the original leave your passage and its locks alone. A completion changes only the word at the cursor, and an ending only adds to the end. That a swap changes just one word is only tested.
+- After any one action, each passage is as it was, has one more character, or is one undo or redo from what it was. Undo goes back a step whenever there is one, and no earlier step is dropped. Only a new step drops what you could redo. How typing is grouped into steps is only tested.
 - Once the editor has run, your passage is printed as you left it, unless it's blank, even if the terminal reports an error. That doesn't cover a crash or a kill, or that a terminal is still there to show it.
 - Each gauge's warning changes at exactly the limits in NOTES.md, and the vowels' figure is less than a point from their share. Adding up the letters' weights is only tested.
 - The rows given to the writing screen's parts add up to the terminal's. Your passage gets one if there's one, and the overdraft gets one if there are two. That the parts keep to their rows is only tested.
@@ -39,6 +40,7 @@ An ending, or anything else that's marked as finishing, uses up the remainder ex
 
 ## What's only tested
 - That the searches find what's there, or say that they gave up, and how suggestions are ranked. On small generated cases, the completions, endings and swaps are each compared with a plain search. They're also run on 400,000 words and a 50,000-letter passage, where they take under a second.
-- Which characters outside ASCII count as which letters, or as parts of a word.
+- Which characters outside ASCII count as which letters, or as parts of a word, and that each letter can be seen to fade.
+- The spaces and capitals that a suggestion comes with.
 - The keys, and everything that's drawn, including the ★. Generated keys check that the fading, the counts and the overdraft agree on the screen, and that your writing and overdraft stay in view from 20 columns by 2 rows.
 - That a signal or a failed keyboard ends the editor, so that your passage is printed.
