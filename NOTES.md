@@ -2,9 +2,6 @@
 
 ## Open questions
 - **Should the work be saved?** The brief doesn't say, so the program writes no file. It prints the new passage when it ends, and she can paste that back in. Locks aren't kept, and if she closes the terminal's window there's nowhere to print, so the passage is lost. It won't run with its output sent to a file, either. The alternative is to write the passage to a file when the terminal goes away, which needs a place for that file, and permission to write it.
-- **Does a lock stop her own typing too?** The brief only binds suggestions. Here a locked word can't be changed by any edit until she unlocks it, so a held Backspace stops at it.
-- **How near is "near the end"?** Here it's 24 letters left, or fewer.
-- **Should marks that some alphabets treat as letters be counted?** Here every mark is free, like an accent. So й spends an и, and a Hindi vowel sign spends nothing, and nor does a Hangul vowel or final that forms no modern syllable. Counting them would need a way to fade a mark apart from the letter that it's drawn on.
 
 ## Rules that must always hold
 1. For every letter, the number I've used plus the number remaining is the number in the original. If I use too many, I'm shown the overdraft.
@@ -18,8 +15,11 @@
 
 ## Other rules
 - Case and accents are ignored, so É spends an e. A letter of any other alphabet, or one like ø or ß, is counted as itself. Typeset ligatures such as ﬁ are spelled out. Everything else is free, including a letter that can't be seen.
+- Marks are free, even those that some alphabets treat as letters, since a passage doesn't say which language's alphabet it means. So is a Hangul vowel or final that forms no modern syllable.
 - The first copies of a letter fade from the original, and the last copies in the new passage are the overdraft.
 - A word is a run of letters, their accents or vowel signs, and apostrophes, so "don't" is one and "well-read" is two. It has at least one letter.
+- A lock stops her own edits too, so a held Backspace stops at a locked word.
+- Near the end means 24 letters left, or fewer.
 - The gauges read only the letters a to z that remain. A y is half a vowel. Vowels are running short under 33%, starved under 25%, and too many over 55%.
 - A j, q, x or z has 4 points of awkwardness, a k or v has 2, and a b, f, g, p or w has 1. The remainder is heavy over 25 points in 100 letters, and clogged over 45.
 - Those limits apply to the exact shares. The vowels' figure is rounded away from 50%, so that it agrees with its warning: 55.6% reads "too many, 56%".

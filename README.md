@@ -4,6 +4,8 @@ A toy editor for rewriting a paragraph with exactly the same letters, in a full-
 
 Paste a passage, press Enter, and start writing. Used letters fade from the original, and any that you overdraw turn red. Two gauges warn when what's left is short of vowels or heavy with awkward consonants. Completions marked ▲ improve that balance, and those marked ▽ worsen it. In the last 24 letters, the toy searches for endings, and for single earlier words that you could swap. A ★ finishes the anagram.
 
+Accents and other marks are free, since a passage doesn't say which language's alphabet it means. So й spends an и, ñ spends an n, and a Hindi vowel sign spends nothing.
+
     stet build
     tmp/main                                   # paste a passage, or press Tab for a sample
     echo Dormitory > passage.txt
