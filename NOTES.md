@@ -1,7 +1,7 @@
 # Notes
 
 ## Open questions
-- **Should the work be saved?** The brief doesn't say, so the program writes no file. It prints the new passage when it ends, and she can paste that back in. Locks aren't kept, and if she closes the terminal's window there's nowhere to print, so the passage is lost. It won't run with its output sent to a file, either. The alternative is to write the passage to a file when the terminal goes away, which needs a place for that file, and permission to write it.
+None.
 
 ## Rules that must always hold
 1. For every letter, the number I've used plus the number remaining is the number in the original. If I use too many, I'm shown the overdraft.
@@ -12,8 +12,13 @@
 6. I'm told that I've finished only when the two passages have exactly the same letters.
 7. I don't lose my writing: an edit can be undone, and the passage is printed when the program ends.
 8. I can see where I'm writing, and that I'm overdrawn, on any terminal of at least 20 columns by 2 rows.
+9. If the window closes or the program is told to stop, my passage is in a rescue file, whole, provided that the folder can be written.
+10. A rescue never replaces or changes a file that's already there.
 
 ## Other rules
+- The rescue file is all that's saved. Locks and the original aren't. It holds just what quitting would have printed, and the program may write nowhere but its own folder.
+- A rescue file's N is one more than the highest there. It's a whole number from 1 with no leading zero, and other names are ignored. If the folder can be written but not read, N is the first that's free.
+- After a rescue, the passage is still printed, and one line on standard error names the file or says that it couldn't be written. Failing to print never stops the rescue, and a failed rescue never stops the printing. A signal leaves the program 5 seconds, so it gives up on the disk after 4.
 - Case and accents are ignored, so É spends an e. A letter of any other alphabet, or one like ø or ß, is counted as itself. Typeset ligatures such as ﬁ are spelled out. Everything else is free, including a letter that can't be seen.
 - Marks are free, even those that some alphabets treat as letters, since a passage doesn't say which language's alphabet it means. So is a Hangul vowel or final that forms no modern syllable.
 - The first copies of a letter fade from the original, and the last copies in the new passage are the overdraft.

@@ -5,11 +5,14 @@ import cli
 import error
 import io
 import screen_io { ScreenIo }
+import tasks
 import terminal
 import extra/term_ui as ui
 import ./app { App }
 import ./letters { clean, text_of }
 import ./lexicon { Lexicon }
+import ./rescue
+import ./stopping
 import ./view { Screen }
 
 // Rewrite a passage with exactly the same letters. The new passage is printed when you quit.
@@ -22,6 +25,12 @@ Options is cli.Cli { passage as "PASSAGE", words as "-w --words FILE" }
 
 // How long the program has to finish after a signal such as SIGTERM.
 const time_to_stop = 5s
+
+// A disk that hangs has to leave some of that time for printing.
+const time_to_rescue = 4s
+
+// No file is replaced, changed or removed.
+claim never uses files except [files.read, io.make_folders, io.save_new_private]
 
 fn load(options: Options) -> App {
   original = if options.passage is some(file) { io.read_text(file.path()) } else { "" }
@@ -40,9 +49,15 @@ fn run_on_screen(edit state: Screen) -> ui.Ending {
   // The mouse is left to the terminal, so that text can be selected and copied.
   options = ui.Options { uses_mouse: false }
   (ending, received) = terminal.full_screen(time_to_stop, screen => with ScreenIo = screen.io() {
-    ui.run(edit state, options, (edit draft, edit provider) => with ui.View = edit provider {
-      view.show(edit draft)
-    })
+    cause = ui.run(
+      edit state,
+      options,
+      (edit draft, edit provider) => with ui.View = edit provider { view.show(edit draft) },
+    )
+
+    // This comes before the terminal is put back, which may fail or never finish.
+    if cause is :interrupted { rescue_rewrite(state.app) }
+    cause
   })
 
   // If a signal stopped the program, it exits by that signal once main has returned.
@@ -50,7 +65,21 @@ fn run_on_screen(edit state: Screen) -> ui.Ending {
   ending
 }
 
-// Nothing is saved, so this is done however the program ends.
+fn rescue_rewrite(state: App) {
+  spec written = text_of(state.rewrite.draft.chars())
+  claim before rescue.save(contents) { not written.is_blank() and contents == "{written}\n" }
+  claim written.is_blank() or rescue.save called
+
+  text = text_of(state.rewrite.draft.chars())
+  if text.is_blank() { return }
+  file = tasks.uncanceled(time_to_rescue, () => rescue.save("{text}\n")) catch e {
+    return Log.line("anagrams: the rescue file couldn't be written: {e}")
+  }
+
+  Log.line("anagrams: your passage is in {file}")
+}
+
+// This is done however the program ends.
 fn print_rewrite(state: App) {
   spec written = text_of(state.rewrite.draft.chars())
   claim written.is_blank() or io.printed() == "{written}\n".bytes
@@ -61,8 +90,9 @@ fn print_rewrite(state: App) {
 
 // Runs the editor until it ends, and returns the exit code.
 fn edit_and_print(edit state: Screen) -> u8 {
-  // What's printed is the passage as she left it.
+  // What's printed or rescued is the passage as she left it.
   claim any print_rewrite(printed) returned _ { printed.rewrite.draft == state.app.rewrite.draft }
+  claim every rescue_rewrite(saved) returned _ { saved.rewrite.draft == state.app.rewrite.draft }
 
   ending = run_on_screen(edit state) catch e {
     print_rewrite(state.app)
@@ -70,17 +100,20 @@ fn edit_and_print(edit state: Screen) -> u8 {
   }
 
   print_rewrite(state.app)
-  match ending {
-    :quit => 0
-    :interrupted => 130  // as a shell reports Ctrl-C
-  }
+
+  // A shell reports Ctrl-C as 130.
+  if ending is :interrupted or state.has_pressed_ctrl_c { 130 } else { 0 }
 }
 
 fn main() -> u8 {
   claim after ui.run returned _ { print_rewrite returned _ }
 
+  // There's a rescue just when the editor ends without her quitting it.
+  claim after ui.run returned :interrupted { rescue_rewrite returned _ }
+  claim before rescue.save(_) { last ui.run returned :interrupted }
+
   options = cli.read<Options>("anagrams") catch e { return cli.report(e) }
   loaded = load(options) catch e { return io.report(1, "anagrams: {e}") }
   var state = Screen { app: loaded }
-  edit_and_print(edit state)
+  stopping.until_other_signal(() => edit_and_print(edit state))
 }

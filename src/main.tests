@@ -1,11 +1,12 @@
 // These tests run the real main on a fake terminal. Time is simulated, so waiting takes no time.
 import sockets { FakeSignals }
 import system { FakeDisk, FakeEnv, FakeLog, FakeStdin, FakeStdout }
-import unix { FakeTerminal }
+import unix { FakeProcess, FakeTerminal }
 
 with Env = FakeEnv.new(),
   Fs, Disk = FakeDisk.new(),
   Log = FakeLog.new(),
+  Process = FakeProcess.new(),
   Signals = FakeSignals.new(),
   Stdin = FakeStdin { input: [], stays_open: true },
   Stdout, Console = FakeStdout.new(),
@@ -87,4 +88,12 @@ test "it says so if a file can't be read" {
 test "it says so if there's no terminal" {
   Terminal.attached = false
   expect main() == 1 and Log.lines.any(line => line.contains("can't use the terminal"))
+}
+
+test "the editor runs on a system that lacks the rarer signals" {
+  run_as_written()
+  Process.system.answer_next(:macos)
+  Stdin.after(1s, "Dormitory\rdirty\x11")
+  expect main() == 0 and Stdout.out.ends_with("dirty\n")
+  expect Signals.open_queue never called
 }

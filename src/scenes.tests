@@ -1,5 +1,6 @@
 // These tests run the program as a process, on a simulated machine and under its limits.
 import unix { SignalKind }
+import extra/tui
 import server/scenarios { HostProcess, main_host, read_file, start_command, wait }
 import ./main
 
@@ -79,7 +80,8 @@ test "every ending but her own quitting prints her passage and rescues it" {
     window = open_window("dirty ro")
     depart(window, departure)
     expect read_file("{own_folder}/rescued-1.txt") == "dirty ro\n"
-    expect printed_by(window).ends_with("dirty ro\n")
+    expect printed_by(window) == "dirty ro\n"
+    expect window.stderr() == "anagrams: your passage is in {own_folder}/rescued-1.txt\n"
   })
 }
 
@@ -103,5 +105,73 @@ test "after any keys, all that's saved is what quitting would have printed" (
     passage = printed_by(quitter)
     if not passage.is_empty() { expected["{own_folder}/rescued-1.txt"] = copy passage.bytes }
     expect all_files() == expected
+  })
+}
+
+test "a rescue takes the next number under XDG_STATE_HOME, and has nothing of a preview" {
+  files: List<(Str, [u8])> = [
+    ("/state/anagrams/rescued-2.txt", "two"),
+    ("/state/anagrams/rescued-10.txt", "ten"),
+    ("/state/anagrams/notes.txt", "notes"),
+    ("words.txt", "dirty room"),
+  ]
+
+  on_machine(files, [home, "XDG_STATE_HOME=/state"], () => {
+    var expected = all_files()
+    window = open_window("dirty \t", "--words words.txt")
+    expect screen_of(window).contains("dirty room")
+    depart(window, :signaled(:term))
+    expect printed_by(window) == "dirty \n"
+    expect window.stderr() == "anagrams: your passage is in /state/anagrams/rescued-11.txt\n"
+    expected["/state/anagrams/rescued-11.txt"] = copy "dirty \n".bytes
+    expect all_files() == expected
+  })
+}
+
+fn screen_of(window: HostProcess) -> Text {
+  var pane = tui.Pane.new(80, 24, 0)
+  _ = pane.push(window.terminal_output().bytes)
+  pane.frame(0).text()
+}
+
+fn has_made_a_folder() -> Bool {
+  main_host().edit_disk(disk => disk.is_folder("/home/her/.local"))
+}
+
+test "Ctrl-Q and Ctrl-C print the passage, and make no file or folder" {
+  (key, exit_code) = each(("\x11", 0), ("\x03", 130))
+  on_machine(() => {
+    window = open_window("dirty ro" + each("", "\t", "\x0f") + key)
+    expect window.wait_for_exit(10s) == exit_code and printed_by(window) == "dirty ro\n"
+    expect window.stderr() == "" and all_files().is_empty() and not has_made_a_folder()
+  })
+}
+
+test "a blank passage makes no file or folder" {
+  on_machine(() => {
+    window = open_window(each("", "   ", " \r"))
+    depart(window, :window_closes)
+    expect printed_by(window) == "" and all_files().is_empty() and not has_made_a_folder()
+  })
+}
+
+test "if there can't be a folder, it says so and still prints the passage" {
+  settings: List<Str> = each([home], [])
+  on_machine([("/home/her/.local", "a plain file")], settings, () => {
+    window = open_window("dirty ro")
+    depart(window, :signaled(:term))
+    expect printed_by(window) == "dirty ro\n"
+    expect window.stderr().lines() is [complaint]
+      and complaint.starts_with("anagrams: the rescue file couldn't be written: ")
+  })
+}
+
+test "a signal that doesn't end a program doesn't end the editor" {
+  on_machine(() => {
+    window = open_window("dirty")
+    window.signal(each(harmless_signals.filter(kind => kind is not :tstp)))
+    wait(1s)
+    window.type_text(" ro\x11")
+    expect window.wait_for_exit(10s) == 0 and printed_by(window) == "dirty ro\n"
   })
 }

@@ -13,10 +13,16 @@ import ./passages
 import ./theme
 
 // `first_row` is how far the original has been scrolled.
-pub data Screen { app: App, first_row: Size = 0 }
+pub data Screen { app: App, first_row: Size = 0, has_pressed_ctrl_c: Bool = false }
 
 // This runs again after every key or timer, so change the state only inside a handler.
 pub fn show(edit screen: Screen) {
+  // If Ctrl-C were left to ui.run, it would look the same as a terminal that has gone.
+  if ui.is_pressed(:char('c'), mods: :ctrl) {
+    screen.has_pressed_ctrl_c = true
+    ui.quit()
+  }
+
   ui.row(height: :fill, padding: (1, 0), () => ui.with_size((columns, rows) => {
     ui.on_event(event => keys.handle(edit screen.app, event, columns))
     search_at_pause(edit screen.app)

@@ -1,0 +1,20 @@
+// What it takes, beyond terminal.full_screen, for the editor to return when it's told to stop.
+import sockets
+import tasks
+import unix { SignalKind }
+
+// terminal.full_screen catches the first four of these, and the rest don't end a program.
+fn is_left_alone(signal: SignalKind) -> Bool {
+  signal is :term | :int | :hup | :quit | :winch | :chld | :cont | :urg | :tstp
+}
+
+// Cancels the work at any other signal, such as SIGUSR1, and exits by it once main has returned.
+pub fn until_other_signal(work: fn() -> u8) -> u8 {
+  // Other systems lack some of these signals, and asking for those would panic.
+  if Process.system() is not :linux { return work() }
+
+  others = SignalKind.all.filter(signal => signal.can_be_received and not is_left_alone(signal))
+  sockets.receive_signals(others, signals => tasks.cancel_when(work, () => {
+    if signals.next() is some(signal) { Signals.exit_with_signal(signal) }
+  }))
+}
