@@ -1,7 +1,9 @@
 // These tests run the program as a process, on a simulated machine and under its limits.
 import unix { SignalKind }
 import extra/tui
-import server/scenarios { HostProcess, main_host, read_file, start_command, wait }
+import server/scenarios {
+  DiskFault, HostProcess, main_host, read_file, set_disk_fault, start_command, wait,
+}
 import ./main
 
 with scenarios
@@ -173,5 +175,42 @@ test "a signal that doesn't end a program doesn't end the editor" {
     wait(1s)
     window.type_text(" ro\x11")
     expect window.wait_for_exit(10s) == 0 and printed_by(window) == "dirty ro\n"
+  })
+}
+
+test "eight windows that close together leave eight files, in whatever order they're written" {
+  set_time_limit(120s)
+  on_machine([("words.txt", "dirty room")], () => {
+    passages = List.filled_by(8, at => "dirty {at}")
+    windows = passages.map(passage => open_window(passage, "--words words.txt"))
+    set_disk_fault(:slow(each(1ms, 400ms)))
+    for window in windows { close_window(window) }
+    for window in windows { expect window.wait_for_exit(10s) == 129 }
+
+    saved = List.filled_by(8, at => read_file("{own_folder}/rescued-{at + 1}.txt") else "missing")
+    expect saved.sorted() == passages.map(passage => "{passage}\n") and all_files().size == 9
+  })
+}
+
+test "a disk that's full, failing or hung doesn't stop the printing" {
+  on_machine([("/home/her/notes.txt", "notes")], () => {
+    window = open_window("dirty ro")
+    set_disk_fault(each(DiskFault.full, :error, :stalled("/home/her")))
+    depart(window, :signaled(each(SignalKind.term, :usr1)))
+    expect printed_by(window) == "dirty ro\n"
+    expect window.stderr().lines() is [complaint] and complaint.contains("couldn't be written")
+  })
+}
+
+test "a second signal doesn't cut a rescue short" {
+  (first, second) = (each(SignalKind.hup, :term, :usr1), each(SignalKind.hup, :term, :quit, :usr1))
+  on_machine(() => {
+    window = open_window("dirty ro")
+    set_disk_fault(:slow(100ms))
+    window.signal(first)
+    wait(50ms)
+    window.signal(second)
+    expect window.wait_for_exit(10s) is not none and printed_by(window) == "dirty ro\n"
+    expect read_file("{own_folder}/rescued-1.txt") == "dirty ro\n"
   })
 }
