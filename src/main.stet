@@ -2,6 +2,7 @@
 //
 // An editor for rewriting a passage with exactly the same letters.
 import cli
+import cores
 import error
 import io
 import screen_io { ScreenIo }
@@ -72,7 +73,11 @@ fn rescue_rewrite(state: App) {
 
   text = text_of(state.rewrite.draft.chars())
   if text.is_blank() { return }
-  file = tasks.uncanceled(time_to_rescue, () => rescue.save("{text}\n")) catch e {
+
+  // Calls on files would otherwise ignore the time limit.
+  file = tasks.uncanceled(time_to_rescue, () => cores.without_blocking(() => {
+    rescue.save("{text}\n")
+  })) catch e {
     return Log.line("anagrams: the rescue file couldn't be written: {e}")
   }
 
