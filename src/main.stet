@@ -49,12 +49,12 @@ fn read_words(path: Path) -> Lexicon {
 fn run_on_screen(edit state: Screen) -> ui.Ending {
   // The mouse is left to the terminal, so that text can be selected and copied.
   options = ui.Options { uses_mouse: false }
-  (ending, received) = terminal.full_screen(time_to_stop, screen => with ScreenIo = screen.io() {
-    cause = ui.run(
-      edit state,
-      options,
-      (edit draft, edit provider) => with ui.View = edit provider { view.show(edit draft) },
-    )
+  (ending, received) = terminal.full_screen(time_to_stop, screen => {
+    cause = with Stdout = stopping.ImpatientOutput {}, ScreenIo = screen.io() {
+      ui.run(edit state, options, (edit draft, edit provider) => with ui.View = edit provider {
+        view.show(edit draft)
+      })
+    }
 
     // This comes before the terminal is put back, which may fail or never finish.
     if cause is :interrupted { rescue_rewrite(state.app) }

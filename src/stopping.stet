@@ -18,3 +18,21 @@ pub fn until_other_signal(work: fn() -> u8) -> u8 {
     if signals.next() is some(signal) { Signals.exit_with_signal(signal) }
   }))
 }
+
+// Draws as usual until the editor is canceled, and then doesn't wait for a terminal that has
+// stalled. What's dropped is only a last frame, and a reset that terminal.full_screen repeats.
+pub data ImpatientOutput {}
+
+const ms_to_finish_frame = 200
+
+pub ImpatientOutput is Stdout {
+  forward flush
+
+  fn write(self, data: [u8]) {
+    if not tasks.is_canceled() { Stdout.write(data) }
+  }
+
+  fn write_unbuffered(self, data: [u8], _more_ms: Int) -> Stdout.write_unbuffered {
+    Stdout.write_unbuffered(data, ms_to_finish_frame)
+  }
+}
