@@ -14,7 +14,7 @@ Accents and other marks are free, since a passage doesn't say which language's a
 
 A word list is UTF-8, with spaces or lines between its words, and does best with its commonest words first. Without one, a built-in list of about 4,500 is used. The program's input and output both have to be the terminal, and not a pipe or a file.
 
-Your passage is printed when you quit, and isn't saved. If the editor ends any other way, as when its window closes or a signal stops it, a passage that isn't blank also goes into a rescue file that only you can read. Look for `rescued-N.txt` in `$XDG_STATE_HOME/anagrams`, or in `~/.local/state/anagrams` if that variable isn't set. The highest N is the latest. To carry on, give the original again, and paste the file's text back in as your passage. A crash, `kill -9` or a power cut leaves no rescue file.
+Your passage is printed when you quit, and isn't saved. If the editor ends any other way, as when its window closes or a signal stops it, a passage that isn't blank also goes into a rescue file that only you can read. Look for `rescued-N.txt` in `$XDG_STATE_HOME/anagrams`, or in `~/.local/state/anagrams` if that variable isn't set. The highest N is the latest. To carry on, give the original again, and paste the file's text back in as your passage. While any rescue file is there, each start shows a notice that names the latest, and deleting the files ends that notice. A crash, `kill -9` or a power cut leaves no rescue file.
 
 | Key | What it does |
 |-|-|

@@ -12,7 +12,7 @@ import ./swaps { swaps }
 // Which of the two passages the keys edit.
 pub type Stage = pasting | writing
 
-pub type Notice = refused(Refusal) | no_letters | no_suggestions
+pub type Notice = refused(Refusal) | no_letters | no_suggestions | rescued(path: Text)
 
 // How far the slow searches have got, for the passages as they are now.
 pub type Search = not_due | due | done(endings_gave_up: Bool, swaps_gave_up: Bool)
@@ -28,7 +28,7 @@ pub type App {
   pub readonly revision: Int = 0,
   // The position of the suggestion that's being previewed.
   pub readonly choice: Size? = none,
-  // Why the last key did nothing.
+  // Why the last key did nothing. Before the first key, it may name a rescue file.
   pub notice: Notice? = none,
 }
   // What's on offer is never left over from an earlier state of either passage.

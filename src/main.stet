@@ -36,7 +36,9 @@ claim never uses files except [files.read, io.make_folders, io.save_new_private]
 fn load(options: Options) -> App {
   original = if options.passage is some(file) { io.read_text(file.path()) } else { "" }
   words = if options.words is some(file) { read_words(file.path()) } else { Lexicon.starter() }
-  App.new(clean(original.trim_end()), words)
+  var state = App.new(clean(original.trim_end()), words)
+  if rescue.latest() is some(file) { state.notice = :rescued(file.display()) }
+  state
 }
 
 fn read_words(path: Path) -> Lexicon {

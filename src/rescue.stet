@@ -52,3 +52,9 @@ pub fn save(contents: Str) -> Path {
     return file
   }
 }
+
+// Returns the highest-numbered rescue file, if there's one to be found.
+pub fn latest() -> Path? {
+  folder = own_folder() catch _ { return none }
+  numbered_file(folder, try highest_number(folder))
+}

@@ -20,6 +20,7 @@ test "the next number is one more than the highest, however large, and other nam
   put("rescued-2.txt")
   put(name)
   expect save("dirty\n").display() == "{place}/rescued-{next}.txt"
+  expect latest()?.display() == "{place}/rescued-{next}.txt"
 }
 
 test "only she can read the folder and the file" {
@@ -31,6 +32,7 @@ test "only she can read the folder and the file" {
 test "a folder that can be written but not read still gets the passage" {
   put("rescued-1.txt")
   file_details.chmod(own_folder(), 0o300)
+  expect latest() is none
   expect save("dirty\n").display() == "{place}/rescued-2.txt"
   expect Fs.files["{place}/rescued-1.txt"] == "rescued-1.txt".bytes
   expect Fs.files["{place}/rescued-2.txt"] == "dirty\n".bytes

@@ -29,12 +29,19 @@ fn close_window(window: HostProcess) {
   window.close_input()
 }
 
-test "closing the window leaves her passage in a rescue file" {
+test "closing the window leaves her passage in a rescue file, which the next start names" {
   on_machine(() => {
     window = open_window("dirty ro")
     close_window(window)
     expect window.wait_for_exit(10s) == 129
     expect read_file("{own_folder}/rescued-1.txt") == "dirty ro\n"
+
+    next = start_command("", has_terminal: true)
+    wait(1s)
+    expect screen_of(next).contains("{own_folder}/rescued-1.txt")
+    next.type_text("D")
+    wait(1s)
+    expect not screen_of(next).contains("rescued")
   })
 }
 
@@ -212,5 +219,35 @@ test "a second signal doesn't cut a rescue short" {
     window.signal(second)
     expect window.wait_for_exit(10s) is not none and printed_by(window) == "dirty ro\n"
     expect read_file("{own_folder}/rescued-1.txt") == "dirty ro\n"
+  })
+}
+
+test "the notice names the highest file on either screen, and stays until any key or paste" {
+  files: List<(Str, [u8])> = [
+    ("{own_folder}/rescued-2.txt", "two"),
+    ("{own_folder}/rescued-10.txt", "ten"),
+    ("letters.txt", "Dormitory"),
+    ("digits.txt", "42"),
+  ]
+
+  on_machine(files, () => {
+    window = start_command(each("", "letters.txt", "digits.txt"), has_terminal: true)
+    wait(1m)
+    window.resize(80, 23)
+    wait(1s)
+    expect screen_of(window).contains("{own_folder}/rescued-10.txt")
+    window.type_text(each("d", "\x1b[6~", "\x1bOP", "\x1b[200~d\x1b[201~"))
+    wait(1s)
+    expect not screen_of(window).contains("rescued")
+  })
+}
+
+test "with no rescue file to be found, a start has no notice and no error" {
+  file = each("/home/her/notes.txt", "/home/her/.local", own_folder, "{own_folder}/notes.txt")
+  settings: List<Str> = each([home], [])
+  on_machine([(file, "notes")], settings, () => {
+    window = start_command("", has_terminal: true)
+    wait(1s)
+    expect screen_of(window).contains("^Q quit") and window.stderr() == ""
   })
 }

@@ -147,11 +147,13 @@ const choosing_keys: List<(Str, Str)> = [
   ("Esc", "back"),
 ]
 
-table message(notice: Notice) -> Str {
+// A path comes first, so that it's on one row if it can be, and a short terminal still shows it.
+table message(notice: Notice) -> Text {
   :refused(:locked)          => "That would change a locked word. Ctrl-K on the word unlocks it."
   :refused(:no_word)         => "Put the cursor on a word to lock it."
   :refused(:nothing_to_undo) => "There's nothing to undo."
   :refused(:nothing_to_redo) => "There's nothing to redo."
   :no_suggestions            => "There are no suggestions here."
   :no_letters                => "The original needs at least one letter."
+  :rescued(path)             => "{path} holds a rescued passage."
 }

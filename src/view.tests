@@ -478,3 +478,10 @@ test "an overdraft that's too long to list has its total" {
   var player = Player.new("Dormitory", (20, 4))
   expect player.press("abcefghzzz").text().contains("Overdrawn by 10:")
 }
+
+test "a rescue file's path is on one row, on any terminal that has a row for a notice" {
+  path = "/home/her/with-a-rather-long-name/.local/state/anagrams/rescued-12.txt"
+  var player = Player.new(each("", "Dormitory"), (80, each(4..=24)))
+  player.screen.app.notice = :rescued(path)
+  expect player.press("").text().contains(path)
+}
