@@ -198,3 +198,14 @@ test "the search gives up when either of its budgets runs out" {
   budget = each(Budget { total: 0 }, Budget { per_word: 0 })
   expect swaps(original, current, words, budget).is_cut_short
 }
+
+test "a swap of I has a capital only at the start of a sentence" {
+  (original, written, list, expected) = each(
+    ("Then we ran", "Then I ran", "we", "Then we ran"),
+    ("Then we ran", "Then I’ll ran", "we", "Then we ran"),
+    ("So we ran", "So. I ran", "we", "So. We ran"),
+    ("Then Tom ran", "Then I ran", "Tom", "Then Tom ran"),
+    ("Then we ran", "Then Tom ran", "we", "Then We ran"),
+  )
+  expect outcomes(original, written, list) == [expected]
+}
