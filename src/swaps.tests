@@ -209,3 +209,27 @@ test "a swap of I has a capital only at the start of a sentence" {
   )
   expect outcomes(original, written, list) == [expected]
 }
+
+test "whatever the words, the quotes and the place, a swap's case is right in label and preview" {
+  // Each old word, and what it makes of "we", "Tom" and "'twas" in mid-sentence and at a start.
+  as_listed = (["we", "Tom", "'twas"], ["We", "Tom", "'Twas"])
+  lower = (as_listed.0, as_listed.0)
+  capital = (as_listed.1, as_listed.1)
+  upper = (["WE", "TOM", "'TWAS"], ["WE", "TOM", "'TWAS"])
+  (old_word, (within, at_start)) = each(
+    ("I", as_listed),
+    ("I" + each("'", "’", "ʼ") + each("m", "d", "ll", "ve"), as_listed),
+    (each("i", "i'm", "ann"), lower),
+    (each("Ann", "A", "Í", "It", "Ill", "Id", "I's", "It'll"), capital),
+    (each("I'LL", "I'M", "II"), upper),
+  )
+  (before, is_start) = each(
+    (each("[so] ", "[so], “", "[so]\n", "[so]—"), false),
+    (each("", "[so]. ", "[so]?” ", "[so]!\n\""), true),
+  )
+  at = each(0..3)
+  listed = as_listed.0[at]
+  new_word = if is_start { at_start[at] } else { within[at] }
+  [offer] = offers(before + listed, before + old_word, listed) else panic("there should be one")
+  expect marked(offer.outcome) == before + new_word and offer.label == "{old_word} → {new_word}"
+}
