@@ -31,7 +31,9 @@ None.
 - Those limits apply to the exact shares. The vowels' figure is rounded away from 50%, so that it agrees with its warning: 55.6% reads "too many, 56%".
 - Completions are ranked by how easy a remainder they leave. No remainder is the easiest, and ties go to the earlier word in the list. Between words, any word that fits is a completion.
 - A word list's entries that aren't one word, such as "well-read", are left out. Of two that differ only in case, the lower-case one is kept.
-- A suggestion gets a space before it if it needs one, and a capital if it begins a sentence. A word that's completed or swapped keeps its case, so a swap of "I" has a capital. An apostrophe that's already there serves for the first one of a word such as 'twas.
+- A suggestion gets a space before it if it needs one, and a capital if it begins a sentence. A word that's completed or swapped keeps its case. An apostrophe that's already there serves for the first one of a word such as 'twas.
+- The exception is a swap of I, I'm, I'd, I'll or I've, with any apostrophe. The new word is spelled as in the list, with a capital added only if it begins a sentence.
+- A word begins a sentence if nothing but spaces, line breaks and quotes come between it and the passage's start, a period, a ! or a ?. So one that follows a bracket or a dash doesn't.
 - An ending goes at the end of the passage, and treats the last word as finished. Endings with fewer words come first. They're sets of words in the list's order, with no regard to grammar.
 - If more than five endings are found, those that repeat another's longest word are the first to be left out.
 - A search does a bounded amount of work. If it finds nothing, the screen says whether it gave up or tried everything.

@@ -127,3 +127,10 @@ test "the completions are the best five of a plain search, each with the right m
   found = completions(original, Draft.new(spelled(earlier) + [' '] + typed), words)
   expect found.map(offer => (offer.label, offer.effect)) == best
 }
+
+test "a completion of I keeps its capital" {
+  (typed, word) = each(("I", "It"), ("I'm", "I'mma"))
+  offers =
+    completions(clean("so {word}"), draft_of("so {typed}"), Lexicon.parse(word.lower_ascii()))
+  expect offers.map(offer => marked(offer.outcome)) == ["so {word} "]
+}

@@ -2,7 +2,7 @@
 // to the rules, so the searches are free to be clever.
 import unicode
 import ./draft { Draft, Span, has_same_locks, keeps_all_but }
-import ./letters { Letter, is_apostrophe, letter_of, occurrences }
+import ./letters { Letter, is_apostrophe, letter_of, occurrences, text_of }
 import ./supply { Supply }
 
 // How many suggestions of each kind are offered.
@@ -113,17 +113,39 @@ pub fn written_in(current: Draft, span: Span, words: Str) -> List<Char> {
     cased_like(current.chars_in(span), words)
   }
 
-  // An apostrophe that's there already serves for the one in a word such as 'twas.
+  sharing_apostrophe(current, span, text)
+}
+
+// Returns a word from the list as it would be swapped for the whole word in a span.
+pub fn swapped_in(current: Draft, span: Span, word: Str) -> List<Char> {
+  if not is_always_capitalized(current.chars_in(span)) { return written_in(current, span, word) }
+  sharing_apostrophe(current, span, cased_at(current, span.start, word))
+}
+
+// These have a capital wherever they stand, so it says nothing about the word that replaces them.
+fn is_always_capitalized(word: [Char]) -> Bool {
+  plain = text_of(word.map(char => if is_apostrophe(char) { '\'' } else { char }))
+  plain is "I" | "I'm" | "I'd" | "I'll" | "I've"
+}
+
+// An apostrophe that's there already serves for the one in a word such as 'twas.
+fn sharing_apostrophe(current: Draft, span: Span, take text: List<Char>) -> List<Char> {
   if follows_apostrophe(current, span) and is_apostrophe(text[0]) { copy text[1..] } else { text }
 }
 
-// New words have a space first if they need one, and a capital if they begin a sentence.
+// New words have a space first if they need one.
 fn written_at(current: Draft, position: Size, words: Str) -> List<Char> {
+  earlier = current.chars_in(Span { start: 0, end: position })
+  text = cased_at(current, position, words)
+  if needs_space_after(earlier) { [' '] + text } else { text }
+}
+
+// Returns words as they're listed, with a capital if they begin a sentence.
+fn cased_at(current: Draft, position: Size, words: Str) -> List<Char> {
   earlier = current.chars_in(Span { start: 0, end: position })
   last_shown = earlier.last_where(char => char is not ' ' | '\n' and not is_quote(char))
   begins_sentence = last_shown is none | some('.' | '!' | '?')
-  text = if begins_sentence { capitalized(words) } else { words.char_list() }
-  if needs_space_after(earlier) { [' '] + text } else { text }
+  if begins_sentence { capitalized(words) } else { words.char_list() }
 }
 
 fn is_quote(char: Char) -> Bool { char is '"' | '“' | '”' | '‘' or is_apostrophe(char) }

@@ -5,7 +5,7 @@ import ./endings { Results, closing_edit, is_near_end, phrase_text }
 import ./letters { Letter, letters_in, text_of }
 import ./lexicon { Lexicon, Mask, Word, covers, mask_of }
 import ./phrases { Phrase, find_phrases, max_pool }
-import ./suggestion { Edit, Suggestion, is_sound, per_kind, propose, without_quotes, written_in }
+import ./suggestion { Edit, Suggestion, is_sound, per_kind, propose, swapped_in, without_quotes }
 import ./supply { Supply }
 
 // These keep the whole search to a few tenths of a second, and stop one word from taking all of it.
@@ -180,7 +180,7 @@ fn offer_of(plan: Plan, original: [Char], current: Draft, words: Lexicon) -> Sug
   claim is_sound(result, original, current)
 
   old_word = current.chars_in(plan.span)
-  new_word = written_in(current, plan.span, words.words[plan.replacement].text)
+  new_word = swapped_in(current, plan.span, words.words[plan.replacement].text)
   var label = "{text_of(old_word)} → {text_of(new_word)}", closing = List<Char>()
   if plan.gain is :finishes(phrase, _) and not phrase.is_empty() {
     text = phrase_text(phrase, words)
