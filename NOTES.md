@@ -14,6 +14,7 @@ None.
 8. I can see where I'm writing, and that I'm overdrawn, on any terminal of at least 20 columns by 2 rows.
 9. If the window closes or the program is told to stop, my passage is in a rescue file, whole, provided that the folder can be written.
 10. A rescue never replaces or changes a file that's already there.
+11. A swap's case never changes which letters it spends.
 
 ## Other rules
 - The rescue file is all that's saved. Locks and the original aren't. It holds just what quitting would have printed, and the program may write nowhere but its own folder.

@@ -34,6 +34,7 @@ The proofs cover calls that return. They stop at the values that the screen is d
 - The copies of a letter that are picked to fade are the first ones, and as many stay unfaded as you have left. Those picked as overdrawn are the ones past the original's count. Which passages the screen asks about is only tested.
 - A lock covers one whole word, and can be set just on a word that has a letter. Typing and erasing leave the locked words as they were, with nothing joined to them. So does taking a suggestion, which gives exactly the passage that was previewed.
 - Previewing, searching and correcting the original leave your passage and its locks alone. A completion changes only the word at the cursor, and an ending only adds to the end. That a swap changes just one word is only tested.
+- Whatever case a swap gives its new word, that word has the same letters as it does in the list. Which case it gets is only tested.
 - After any one action, each passage is as it was, has one more character, or is one undo or redo from what it was. Undo goes back a step whenever there is one, and no earlier step is dropped. Only a new step drops what you could redo. How typing is grouped into steps is only tested.
 - Once the editor has run, your passage is printed as you left it, unless it's blank, even if the terminal reports an error. That doesn't cover a crash or a kill, or that a terminal is still there to show it.
 - Each gauge's warning changes at exactly the limits in NOTES.md, and the vowels' figure is less than a point from their share. Adding up the letters' weights is only tested.

@@ -118,8 +118,17 @@ pub fn written_in(current: Draft, span: Span, words: Str) -> List<Char> {
 
 // Returns a word from the list as it would be swapped for the whole word in a span.
 pub fn swapped_in(current: Draft, span: Span, word: Str) -> List<Char> {
-  if not is_always_capitalized(current.chars_in(span)) { return written_in(current, span, word) }
-  sharing_apostrophe(current, span, cased_at(current, span.start, word))
+  // Its case never changes which letters it spends.
+  claim is_anagram(word.char_list(), result)
+
+  old_word = current.chars_in(span)
+  text = if is_always_capitalized(old_word) {
+    cased_at(current, span.start, word)
+  } else {
+    cased_like(old_word, word)
+  }
+
+  sharing_apostrophe(current, span, text)
 }
 
 // These have a capital wherever they stand, so it says nothing about the word that replaces them.
@@ -130,6 +139,8 @@ fn is_always_capitalized(word: [Char]) -> Bool {
 
 // An apostrophe that's there already serves for the one in a word such as 'twas.
 fn sharing_apostrophe(current: Draft, span: Span, take text: List<Char>) -> List<Char> {
+  claim is_anagram(old text, result)
+
   if follows_apostrophe(current, span) and is_apostrophe(text[0]) { copy text[1..] } else { text }
 }
 
@@ -142,6 +153,8 @@ fn written_at(current: Draft, position: Size, words: Str) -> List<Char> {
 
 // Returns words as they're listed, with a capital if they begin a sentence.
 fn cased_at(current: Draft, position: Size, words: Str) -> List<Char> {
+  claim is_anagram(words.char_list(), result)
+
   earlier = current.chars_in(Span { start: 0, end: position })
   last_shown = earlier.last_where(char => char is not ' ' | '\n' and not is_quote(char))
   begins_sentence = last_shown is none | some('.' | '!' | '?')
@@ -163,6 +176,8 @@ fn needs_space_after(text: [Char]) -> Bool {
 
 // Returns a word in the case of the one that it replaces. A lone capital counts as an initial.
 fn cased_like(model: [Char], word: Str) -> List<Char> {
+  claim is_anagram(word.char_list(), result)
+
   capitals = model.count(char => unicode.is_upper(char))
   if capitals > 1 and not model.any(char => unicode.is_lower(char)) {
     return word.char_list().map(char => capital_of(char))
@@ -176,6 +191,8 @@ fn cased_like(model: [Char], word: Str) -> List<Char> {
 }
 
 fn capitalized(word: Str) -> List<Char> {
+  claim is_anagram(word.char_list(), result)
+
   var chars = word.char_list()
   if chars.find_where(char => not is_apostrophe(char)) is some(first) {
     chars[first] = capital_of(chars[first])
@@ -186,6 +203,8 @@ fn capitalized(word: Str) -> List<Char> {
 
 // The capital of a dotless ı is I, which would spend an i.
 fn capital_of(char: Char) -> Char {
+  claim letter_of(result) == letter_of(char)
+
   capital = unicode.upper_char(char)
   if letter_of(capital) == letter_of(char) { capital } else { char }
 }
