@@ -251,3 +251,13 @@ test "with no rescue file to be found, a start has no notice and no error" {
     expect screen_of(window).contains("^Q quit") and window.stderr() == ""
   })
 }
+
+const piped_refusal = "anagrams: input can't be a pipe or a file; "
+  + "give the passage's file as an argument, or paste it\n"
+
+test "piped input is refused with a message that says what to do" {
+  on_machine(() => {
+    window = start_command("", piped_input: "Dormitory\n", has_terminal: true)
+    expect window.wait_for_exit(10s) == 1 and window.stderr() == piped_refusal
+  })
+}
