@@ -121,6 +121,13 @@ fn main() -> u8 {
 
   options = cli.read<Options>("anagrams") catch e { return cli.report(e) }
   loaded = load(options) catch e { return io.report(1, "anagrams: {e}") }
+  if Terminal.is_terminal(:output) and not Terminal.is_terminal(:input) {
+    return io.report(
+      1,
+      "anagrams: input can't be a pipe or a file; give the passage's file as an argument, or paste it",
+    )
+  }
+
   var state = Screen { app: loaded }
   stopping.until_other_signal(() => edit_and_print(edit state))
 }
