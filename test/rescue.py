@@ -12,7 +12,7 @@ import termios
 import time
 from pathlib import Path
 
-LONG_PASSAGE = "dirty room " * 6_000 + "é"
+LONG_PASSAGE = "Zzz " + "dirty room " * 6_000 + "é"
 
 
 class Window:
@@ -85,6 +85,7 @@ def stop_while_stalled(passage, last_read):
 close_together([LONG_PASSAGE])
 close_together([f"dirty {n} é" for n in range(8)])
 
-# The terminal stalls between two frames, and then in the middle of one.
+# The terminal stalls between two frames, and then in the middle of one. No suggestion has the text
+# that's waited for, so it shows that the paste has been read.
 stop_while_stalled("dirty é", last_read="é")
-stop_while_stalled(LONG_PASSAGE, last_read="dirty")
+stop_while_stalled(LONG_PASSAGE, last_read="Zzz")
