@@ -14,7 +14,7 @@ Accents and other marks are free, since a passage doesn't say which language's a
 
 A word list is UTF-8, with spaces or lines between its words, and does best with its commonest words first. Without one, a built-in list of about 4,500 is used. The program's input and output both have to be the terminal, and not a pipe or a file.
 
-Your passage is printed when you quit, and isn't saved. If the editor ends any other way, as when its window closes or a signal stops it, a passage that isn't blank also goes into a rescue file that only you can read. Look for `rescued-N.txt` in `$XDG_STATE_HOME/anagrams`, or in `~/.local/state/anagrams` if that variable isn't set. The highest N is the latest. To carry on, give the original again, and paste the file's text back in as your passage. While any rescue file is there, each start shows a notice that names the latest, and deleting the files ends that notice. A crash, `kill -9` or a power cut leaves no rescue file.
+Your passage is printed when you quit, and isn't saved. If the editor ends any other way, as when its window closes or a signal stops it, a passage that isn't blank also goes into a rescue file that only you can read. Look for `rescued-N.txt` in `$XDG_STATE_HOME/anagrams`, or in `~/.local/state/anagrams` if that variable isn't set. The highest N is the latest. To carry on, give the original again, and paste the file's text back in as your passage. While any rescue file is there, each start shows a notice that names the latest, and deleting the files ends that notice. A crash, a signal such as SIGKILL or SIGABRT, or a power cut leaves no rescue file.
 
 | Key | What it does |
 |-|-|
@@ -37,6 +37,7 @@ The proofs cover calls that return. They stop at the values that the screen is d
 - Whatever case a swap gives its new word, that word has the same letters as it does in the list. Which case it gets is only tested.
 - After any one action, each passage is as it was, has one more character, or is one undo or redo from what it was. Undo goes back a step whenever there is one, and no earlier step is dropped. Only a new step drops what you could redo. How typing is grouped into steps is only tested.
 - Once the editor has run, your passage is printed as you left it, unless it's blank, even if the terminal reports an error. That doesn't cover a crash or a kill, or that a terminal is still there to show it.
+- If the editor reports that it was interrupted, a rescue is tried with just the text that's printed, unless that's blank, and none is tried otherwise. A rescue that succeeds has saved all of that text under the name that it gives. The only calls that write are the library's for making folders and for saving under a name that's free, so no file is replaced. That the file does get written is only tested.
 - Each gauge's warning changes at exactly the limits in NOTES.md, and the vowels' figure is less than a point from their share. Adding up the letters' weights is only tested.
 - The rows given to the writing screen's parts add up to the terminal's. Your passage gets one if there's one, and the overdraft gets one if there are two. That the parts keep to their rows is only tested.
 
@@ -48,4 +49,6 @@ An ending, or anything else that's marked as finishing, uses up the remainder ex
 - Which characters outside ASCII count as which letters, or as parts of a word, and that each letter can be seen to fade.
 - The spaces and capitals that a suggestion comes with.
 - The keys, and everything that's drawn, including the ★. Generated keys check that the fading, the counts and the overdraft agree on the screen, and that your writing and overdraft stay in view from 20 columns by 2 rows.
-- That a signal or a failed keyboard ends the editor, so that your passage is printed.
+- That a closed window, a failed keyboard and each signal that can be caught interrupt the editor, and that Ctrl-Q and Ctrl-C don't count as that. Besides SIGHUP, SIGINT, SIGQUIT and SIGTERM, signals are caught only on Linux.
+- The rescue files' names, their privacy and their notice. Rescues are tried with eight windows closing together, a terminal that has stalled, and a disk that's full, failing or hung.
+- That piped or redirected input is refused.
