@@ -67,19 +67,21 @@ def close_together(passages):
     assert sorted(files.values()) == [f"{passage}\n" for passage in passages]
 
 
-def stop_while_stalled(passage, last_read):
+def stop_while_stalled(passage, last_read, keys=""):
     """The terminal takes no more output, as when a connection has dropped without a word."""
     home = Path(tempfile.mkdtemp(dir=os.getcwd()))
     window = Window(home, passage, size=(300, 400))
     window.read_until(last_read)
     termios.tcflow(window.terminal, termios.TCOOFF)
+    os.write(window.keyboard, keys.encode())
+    time.sleep(0.3)
     window.program.terminate()
     while not rescued(home) and window.program.poll() is None:
         time.sleep(0.05)
 
     window.close()
     assert window.program.wait(30) == -signal.SIGTERM
-    assert rescued(home) == {"rescued-1.txt": f"{passage}\n"}, f"it stalled after {last_read}"
+    assert rescued(home) == {"rescued-1.txt": f"{passage}\n"}, f"lost after {last_read + keys!r}"
 
 
 close_together([LONG_PASSAGE])
@@ -89,3 +91,7 @@ close_together([f"dirty {n} é" for n in range(8)])
 # that's waited for, so it shows that the paste has been read.
 stop_while_stalled("dirty é", last_read="é")
 stop_while_stalled(LONG_PASSAGE, last_read="Zzz")
+
+# She tries to wake the frozen screen, by a key that redraws it or one that clears it first.
+for keys in ["\x0f", "\x0c"]:
+    stop_while_stalled("dirty é", last_read="é", keys=keys)
