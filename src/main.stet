@@ -52,7 +52,7 @@ fn run_on_screen(edit state: Screen) -> ui.Ending {
   // The mouse is left to the terminal, so that text can be selected and copied.
   options = ui.Options { uses_mouse: false }
   (ending, received) = terminal.full_screen(time_to_stop, screen => {
-    cause = with Stdout = stopping.ImpatientOutput {}, ScreenIo = screen.io() {
+    cause = with Stdout = stopping.InterruptibleOutput {}, ScreenIo = screen.io() {
       ui.run(edit state, options, (edit draft, edit provider) => with ui.View = edit provider {
         view.show(edit draft)
       })

@@ -19,20 +19,30 @@ pub fn until_other_signal(work: fn() -> u8) -> u8 {
   }))
 }
 
-// Draws as usual until the editor is canceled, and then doesn't wait for a terminal that has
-// stalled. What's dropped is only a last frame, and a reset that terminal.full_screen repeats.
-pub data ImpatientOutput {}
+// An output that a signal can always interrupt, even if the terminal has stalled. A plain write
+// would block the whole program, so it's held back for the next frame. Any that no frame follows
+// are dropped, but they're only a last frame and a reset that terminal.full_screen repeats.
+pub data InterruptibleOutput {}
+
+shared port Unsent = Backlog { add, take_all }
+
+type Backlog { bytes: List<u8> = [] }
+
+default Unsent = Backlog {}
+
+fn Backlog.add(edit self, bytes: [u8]) { @bytes.extend(bytes) }
+fn Backlog.take_all(edit self) -> List<u8> { replace(edit @bytes, []) }
 
 const ms_to_finish_frame = 200
 
-pub ImpatientOutput is Stdout {
+pub InterruptibleOutput is Stdout {
   forward flush
 
-  fn write(self, data: [u8]) {
-    if not tasks.is_canceled() { Stdout.write(data) }
-  }
+  fn write(self, data: [u8]) { Unsent.add(data) }
 
   fn write_unbuffered(self, data: [u8], _more_ms: Int) -> Stdout.write_unbuffered {
+    // Whatever stops this also stops the frame's own write, which reports it.
+    _ = Stdout.write_unbuffered(Unsent.take_all(), ms_to_finish_frame)
     Stdout.write_unbuffered(data, ms_to_finish_frame)
   }
 }
