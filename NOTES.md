@@ -15,6 +15,8 @@ None.
 9. If the window closes or the program is told to stop, my passage is in a rescue file, whole, provided that the folder can be written.
 10. A rescue never replaces or changes a file that's already there.
 11. A swap's case never changes which letters it spends.
+12. The picker never leads me into a dead end. Each row uses up my letters exactly, and once I take its word, the rest of that row's words are listed, even if the search gives up.
+13. A word that I've struck is never suggested until I restore it.
 
 ## Other rules
 - The rescue file is all that's saved. Locks and the original aren't. It holds just what quitting would have printed, and the program may write nowhere but its own folder.
@@ -40,5 +42,14 @@ None.
 - A search does a bounded amount of work. If it finds nothing, the screen says whether it gave up or tried everything.
 - A swap that lets her finish comes with its closing phrase, and taking it makes both changes. Other swaps are offered if they shrink the overdraft or ease the gauges. Of a repeated word, only the last unlocked copy is tried.
 - Each word is offered its best swap alone, and a new word that doesn't let her finish is offered only in its best place. Neither the new word nor a word of the closing phrase has just the old word's letters, since that would free nothing.
+- If Ctrl-F can't open the picker, it changes nothing, so a preview stays. Being overdrawn is the reason given before any other. On the original's screen it does nothing.
+- The picker lists each word that's part of some ending, and an ending may repeat a word. Rows with fewer words come first, and ties go by the list's order. A row's way to finish is in the list's order too.
+- What she types in the picker ignores case and accents, but an apostrophe has to match, as in a completion. Words that are spelled just so come first. Backspace erases a letter along with its marks.
+- The picker's word goes in as an ending does, as one undo step. Taking it, undo and redo clear what she typed, and striking and restoring don't. The picker stays open after them if Ctrl-F could open it there.
+- After typing, erasing, taking, undo, redo or restoring, the first row is chosen. After a strike, the choice keeps its row number, or goes to the last. A Backspace or Ctrl-R that has nothing to do leaves it alone.
+- If the picker's search gives up, typing searches again among the matching words, the exact match first, and keeps what was found. Its limit is on work and not on time, so keys typed ahead give the same result as keys typed slowly.
+- The rest of a row that she took is listed whenever just those letters are left, even after an undo or closing the picker, unless she has struck one of its words.
+- A strike takes one entry out of her list, so its anagrams stay, and so does an entry with other accents. It isn't an undo step, isn't saved, and outlasts correcting the original. She can still type the word.
+- Ctrl-R works on either screen, and restores the latest word that's still struck to its old place. Outside the picker, that ends any preview. Ctrl-X on a previewed ending or swap only gives a notice.
 - A short terminal leaves out the counts of each letter, then the headings, the gauges, the suggestions, the keys and the original. A notice takes the place of the keys. A narrow one shortens the gauges' bars before their warnings.
 - If the counts need more than two bands, the used-up letters are left out first and the overdrawn ones last. An overdraft that's too long to list in its row begins with its total.
