@@ -5,6 +5,7 @@ import ./editor { Command, Editor, Refusal, keeps_writing }
 import ./endings { endings, is_near_end }
 import ./letters { Letter, letters_in, occurrences }
 import ./lexicon { Lexicon }
+import ./strikes { WordList }
 import ./suggestion { Kind, Suggestion, adds_no_overdraft, is_anagram, is_sound }
 import ./supply { Supply }
 import ./swaps { swaps }
@@ -12,7 +13,15 @@ import ./swaps { swaps }
 // Which of the two passages the keys edit.
 pub type Stage = pasting | writing
 
-pub type Notice = refused(Refusal) | no_letters | no_suggestions | rescued(path: Text)
+pub type Notice =
+  | refused(Refusal)
+  | no_letters
+  | no_suggestions
+  | rescued(path: Text)
+  | struck(word: Text)
+  | restored(word: Text)
+  | nothing_to_strike
+  | nothing_to_restore
 
 // How far the slow searches have got, for the passages as they are now.
 pub type Search = not_due | due | done(endings_gave_up: Bool, swaps_gave_up: Bool)
@@ -21,14 +30,15 @@ pub type App {
   pub readonly stage: Stage = :pasting,
   pub readonly original: Editor,
   pub readonly rewrite: Editor,
-  words: Frozen<Lexicon>,
+  words: WordList,
   pub readonly suggestions: List<Suggestion> = [],
   pub readonly search: Search = :not_due,
   // How many times the suggestions have been started afresh.
   pub readonly revision: Int = 0,
   // The position of the suggestion that's being previewed.
   pub readonly choice: Size? = none,
-  // Why the last key did nothing. Before the first key, it may name a rescue file.
+  // What the last key struck or restored, or why it did nothing. Before the first key, it may name
+  // a rescue file.
   pub notice: Notice? = none,
 }
   // What's on offer is never left over from an earlier state of either passage.
@@ -43,7 +53,7 @@ pub fn App.new(original: [Char], take words: Lexicon) -> App {
   var app = App {
     original: Editor.new(Draft.new(original)),
     rewrite: Editor.new(Draft.new([])),
-    words: Frozen.of(words),
+    words: WordList.new(words),
   }
 
   if not original.is_empty() { app.start_writing() }
@@ -90,7 +100,7 @@ fn App.suggest(edit self) {
   @choice = none
   @suggestions = match @stage {
     :pasting => []
-    :writing => completions(@original.draft.chars(), @rewrite.draft, @words)
+    :writing => completions(@original.draft.chars(), @rewrite.draft, @words.usable)
   }
 
   @search = if @stage is :writing and is_near_end(@supply()) { :due } else { :not_due }
@@ -102,8 +112,8 @@ pub fn App.run_search(edit self) {
 
   if @search is not :due { return }
 
-  closings = endings(@original.draft.chars(), @rewrite.draft, @words)
-  trades = swaps(@original.draft.chars(), @rewrite.draft, @words)
+  closings = endings(@original.draft.chars(), @rewrite.draft, @words.usable)
+  trades = swaps(@original.draft.chars(), @rewrite.draft, @words.usable)
   @suggestions = @suggestions + closings.offers + trades.offers
   @search = :done(closings.is_cut_short, trades.is_cut_short)
 }
@@ -190,6 +200,37 @@ pub fn App.accept(edit self) {
   outcome = copy @shown_draft()
   @suggestions.clear()
   @rewrite.advance(outcome)
+  @suggest()
+}
+
+// Strikes the previewed completion's word out of her list.
+pub fn App.strike(edit self) {
+  claim @rewrite == old @rewrite
+
+  word = @word_to_strike() else {
+    @notice = :nothing_to_strike
+    return
+  }
+
+  @words.strike(word)
+  @notice = :struck(word)
+  @suggest()
+}
+
+fn App.word_to_strike(self) -> Text? {
+  offer = try @chosen()
+  if offer.kind is :completion { offer.label } else { none }
+}
+
+pub fn App.restore(edit self) {
+  claim @rewrite == old @rewrite
+
+  word = @words.restore() else {
+    @notice = :nothing_to_restore
+    return
+  }
+
+  @notice = :restored(word)
   @suggest()
 }
 

@@ -17,6 +17,8 @@ pub fn handle(edit state: App, event: Event, columns: Size) -> Bool {
 
   match (state.stage, event) {
     (_, :key(:char('q'), :ctrl)) => ui.quit()
+    (_, :key(:char('x'), :ctrl)) => state.strike()
+    (_, :key(:char('r'), :ctrl)) => state.restore()
     (:pasting, :key(:enter, :plain)) => state.start_writing()
     (:pasting, :key(:tab, :plain)) if state.original.draft.cells.is_empty() => {
       state.perform(:insert(clean(sample_passage)))

@@ -32,6 +32,10 @@ pub fn Lexicon.parse(text: Str) -> Lexicon {
   Lexicon { words }
 }
 
+pub fn Lexicon.without(self, struck: [Text]) -> Lexicon {
+  Lexicon { words: @words.filter(word => not struck.has(word.text)) }
+}
+
 fn Word.parse(entry: Str) -> Word? {
   chars = clean(entry)
   spent = letters_in(chars)

@@ -145,6 +145,8 @@ const choosing_keys: List<(Str, Str)> = [
   ("Enter", "take it"),
   ("Tab ↑↓←→", "choose"),
   ("Esc", "back"),
+  ("^X", "strike word"),
+  ("^R", "restore"),
 ]
 
 // A path comes first, so that it's on one row if it can be, and a short terminal still shows it.
@@ -156,4 +158,8 @@ table message(notice: Notice) -> Text {
   :no_suggestions            => "There are no suggestions here."
   :no_letters                => "The original needs at least one letter."
   :rescued(path)             => "{path} holds a rescued passage."
+  :struck(word)              => "“{word}” is struck out. Ctrl-R restores it."
+  :restored(word)            => "“{word}” is restored."
+  :nothing_to_strike         => "Ctrl-X strikes out a previewed completion, or the word chosen in the picker."
+  :nothing_to_restore        => "There's no struck word to restore."
 }

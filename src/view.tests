@@ -4,6 +4,7 @@ import extra/tui { Frame, Style }
 import ./fixtures { marked }
 import ./letters { clean }
 import ./lexicon { Lexicon }
+import ./suggestion { Kind }
 
 const up = "\x1b[A"
 const down = "\x1b[B"
@@ -15,6 +16,8 @@ const lock = "\x0b"
 const edit_original = "\x0f"
 const undo = "\x1a"
 const backspace = "\x7f"
+const strike = "\x18"
+const restore = "\x12"
 
 type Player { screen: Screen, session: ui.Session }
 
@@ -484,4 +487,53 @@ test "a rescue file's path is on one row, on any terminal that has a row for a n
   var player = Player.new(each("", "Dormitory"), (80, each(4..=24)))
   player.screen.app.notice = :rescued(path)
   expect player.press("").text().contains(path)
+}
+
+const short_list = "my room dirty dry rod moor riot dormitory"
+
+fn Player.offered(self, kind: Kind) -> List<Text> {
+  @screen.app.suggestions.filter(offer => offer.kind == kind).map(offer => offer.label)
+}
+
+test "a struck completion is no longer suggested, though she can type it" {
+  var player = Player.new("Dormitory", list: short_list)
+  expect player.press("dirty \t").text().contains("dirty room")
+  frame = player.press(strike).text()
+  expect frame.contains("“room” is struck") and not frame.contains("preview")
+  expect player.written() == "dirty "
+
+  _ = player.pause()
+  expect player.offered(:completion) == ["moor"] and player.offered(:ending) == ["moor"]
+  expect not player.offered(:swap).any(label => label.contains("room"))
+  expect player.press("room").text().contains("A perfect anagram")
+}
+
+test "a struck word is neither a swap nor in a swap's closing phrase, until it's restored" {
+  var player = Player.new("Dormitory", list: "dirty room")
+  _ = player.press(each("di", "ro") + "\t{strike}{backspace}{backspace}dry")
+  _ = player.pause()
+  expect not player.screen.app.suggestions.any(offer => offer.effect is :finishes)
+  _ = player.press(restore)
+  _ = player.pause()
+  expect player.offered(:swap) == ["dry → dirty, then room"]
+}
+
+test "a strike isn't an undo step, and outlasts correcting the original" {
+  var player = Player.new("Dormitory", list: short_list)
+  _ = player.press("di\t{strike}{undo}")
+  expect player.written() == ""
+  _ = player.press("di{edit_original}\r")
+  expect player.offered(:completion).is_empty()
+  expect player.press(restore).text().contains("“dirty” is restored")
+  expect player.offered(:completion) == ["dirty"]
+  expect player.press(restore).text().contains("no struck word to restore")
+}
+
+test "with no word to strike, Ctrl-X says what it's for and changes nothing" {
+  var player = Player.new("Dormitory", list: short_list)
+  _ = player.press("dirty " + each("", "\t{right}", "\x1b[Z", edit_original))
+  before = (player.screen.app.suggestions, player.screen.app.choice)
+  expect player.press(strike).text().contains("Ctrl-X strikes out")
+  expect (player.screen.app.suggestions, player.screen.app.choice) == before
+  expect player.press(restore).text().contains("no struck word to restore")
 }
