@@ -5,6 +5,7 @@ import ./editor { Command, Editor, Refusal, keeps_writing }
 import ./endings { endings, is_near_end }
 import ./letters { Letter, letters_in, occurrences }
 import ./lexicon { Lexicon }
+import ./picker { Picker, max_effort }
 import ./strikes { WordList }
 import ./suggestion { Kind, Suggestion, adds_no_overdraft, is_anagram, is_sound }
 import ./supply { Supply }
@@ -22,6 +23,10 @@ pub type Notice =
   | restored(word: Text)
   | nothing_to_strike
   | nothing_to_restore
+  | no_picker(Obstacle)
+
+// Why the picker can't be opened.
+pub type Obstacle = overdrawn | finished | not_near_end
 
 // How far the slow searches have got, for the passages as they are now.
 pub type Search = not_due | due | done(endings_gave_up: Bool, swaps_gave_up: Bool)
@@ -37,6 +42,11 @@ pub type App {
   pub readonly revision: Int = 0,
   // The position of the suggestion that's being previewed.
   pub readonly choice: Size? = none,
+  // While this is open, the only suggestion is its chosen word.
+  pub readonly picker: Picker? = none,
+  picker_effort: Int,
+  // The rest of each row that she has taken, which the picker has to list when its turn comes.
+  promised: List<Frozen<List<Text>>> = [],
   // What the last key struck or restored, or why it did nothing. Before the first key, it may name
   // a rescue file.
   pub notice: Notice? = none,
@@ -49,11 +59,12 @@ pub type App {
   }
 
 // Starts at the writing if the original has any letters.
-pub fn App.new(original: [Char], take words: Lexicon) -> App {
+pub fn App.new(original: [Char], take words: Lexicon, picker_effort: Int = max_effort) -> App {
   var app = App {
     original: Editor.new(Draft.new(original)),
     rewrite: Editor.new(Draft.new([])),
     words: WordList.new(words),
+    picker_effort,
   }
 
   if not original.is_empty() { app.start_writing() }
@@ -94,9 +105,11 @@ pub fn App.perform(edit self, command: Command) {
   @suggest()
 }
 
-// Starts the suggestions afresh. Only the completions are quick enough to find at every key.
+// Starts the suggestions afresh, and closes the picker. Only the completions are quick enough to
+// find at every key.
 fn App.suggest(edit self) {
   @revision += 1
+  @picker = none
   @choice = none
   @suggestions = match @stage {
     :pasting => []
@@ -201,6 +214,63 @@ pub fn App.accept(edit self) {
   @suggestions.clear()
   @rewrite.advance(outcome)
   @suggest()
+}
+
+fn App.obstacle(self) -> Obstacle? {
+  left = @supply()
+  if not left.overdraft().is_empty() { return :overdrawn }
+  if left.is_used_up() { return :finished }
+  if is_near_end(left) { none } else { :not_near_end }
+}
+
+pub fn App.open_picker(edit self) {
+  claim @rewrite == old @rewrite
+
+  if @obstacle() is some(reason) {
+    @notice = :no_picker(reason)
+  } else {
+    @open_picker_if_possible()
+  }
+}
+
+fn App.open_picker_if_possible(edit self) {
+  if @obstacle() is not none { return }
+  @show_picker(Picker.new(@supply(), @words.usable, @promised, effort: @picker_effort))
+}
+
+// Puts the picker in place of the suggestions, and previews its chosen word.
+fn App.show_picker(edit self, take next: Picker) {
+  @suggestions.clear()
+  @choice = none
+  if next.chosen() is some(row) {
+    @suggestions.push(row.offer(@original.draft.chars(), @rewrite.draft))
+    @choice = 0
+  }
+
+  @search = :not_due
+  @picker = next
+}
+
+pub fn App.close_picker(edit self) {
+  claim @rewrite == old @rewrite
+
+  @suggest()
+}
+
+pub fn App.move_in_picker(edit self, step: Int) {
+  claim @rewrite == old @rewrite
+
+  var next = @picker else return
+  next.move_by(step)
+  @show_picker(next)
+}
+
+// Takes the picker's chosen word, and goes on to the words that can come next.
+pub fn App.take_pick(edit self) {
+  row = @picker?.chosen() else return
+  _ = @promised.push_unique(Frozen.of(row.rest))
+  @accept()
+  @open_picker_if_possible()
 }
 
 // Strikes the previewed completion's word out of her list.

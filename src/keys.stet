@@ -13,6 +13,13 @@ const sample_passage = "It is a truth universally acknowledged, that a single ma
 pub fn handle(edit state: App, event: Event, columns: Size) -> Bool {
   if event is not :key(..) | :paste(_) { return false }
   state.notice = none
+  if state.picker is not none {
+    // The view handles these, since it knows how long a page is.
+    if event is :key(:page_up | :page_down, :plain) { return false }
+    if handle_picking(edit state, event) { return true }
+    state.close_picker()
+  }
+
   if state.chosen() is not none and handle_choice(edit state, event) { return true }
 
   match (state.stage, event) {
@@ -25,12 +32,26 @@ pub fn handle(edit state: App, event: Event, columns: Size) -> Bool {
     }
     (:writing, :key(:tab, :plain)) => state.choose_next(1)
     (:writing, :key(:tab, :shift)) => state.choose_next(-1)
+    (:writing, :key(:char('f'), :ctrl)) => state.open_picker()
     (:writing, :key(:char('o'), :ctrl)) => state.edit_original()
     (:writing, :key(:char('k'), :ctrl)) => state.perform(:toggle_lock)
     else => {
       command = editing_command(event) else row_motion(state, event, columns) else return false
       state.perform(command)
     }
+  }
+
+  true
+}
+
+// Returns false for an event that isn't one of the picker's.
+fn handle_picking(edit state: App, event: Event) -> Bool {
+  match event {
+    :key(:enter | :char(' '), :plain) => state.take_pick()
+    :key(:escape, :plain) => state.close_picker()
+    :key(:down, :plain) => state.move_in_picker(1)
+    :key(:up, :plain) => state.move_in_picker(-1)
+    else => return false
   }
 
   true

@@ -1,8 +1,9 @@
-// Draws the suggestions, in a column for each kind.
+// Draws the suggestions, in a column for each kind, or else the picker.
 import extra/term_ui as ui
-import extra/tui { Run, Style }
+import extra/tui { Run, Style, display_width }
 import ./app { App }
 import ./endings { near_end }
+import ./picker { Picker }
 import ./suggestion { Effect, Kind }
 import ./theme
 
@@ -26,6 +27,7 @@ table title(kind: Kind) -> Str {
   :completion => "Words"
   :ending     => "Endings"
   :swap       => "Swaps"
+  :pick       => "Picker"
 }
 
 fn offer_column(state: App, kind: Kind, height: Size, has_heading: Bool) {
@@ -50,7 +52,7 @@ fn why_none(state: App, kind: Kind) -> Str {
     (:ending, _) if is_overdrawn(state) => "None while you're overdrawn."
     (_, :due) => "Searching…"
     (:ending, :done(true, _)) | (:swap, :done(_, true)) => "None found before the search gave up."
-    (:ending, _) => "None in your word list."
+    (:ending | :pick, _) => "None in your word list."
     (:swap, _) => "No unlocked word has one."
   }
 }
@@ -62,4 +64,46 @@ table effect_mark(effect: Effect) -> (Str, Style) {
   :eases    => ("▲", theme.good)
   :neutral  => ("·", theme.muted)
   :strains  => ("▽", theme.muted)
+}
+
+// `height` doesn't count the heading. The rows are shown a page at a time.
+pub fn show_picker(picker: Picker, height: Size, columns: Size) {
+  picker_heading(picker, columns)
+  if height == 0 { return }
+
+  ui.column(height: :fixed(height), () => {
+    if picker.rows.is_empty() { return ui.text(why_no_rows(picker), style: theme.muted) }
+
+    first = picker.choice / height * height
+    page = picker.rows[first..].first_items(height)
+    width = page.map(row => display_width(row.word)).max() else panic("the choice is on the page")
+    for at, row in page {
+      (mark, mark_style) = effect_mark(row.effect())
+      gap = " ".repeat(width - display_width(row.word) + 2)
+      runs: List<Run> = [
+        Run { text: "{mark} ", style: mark_style },
+        Run {
+          text: row.word,
+          style: if first + at == picker.choice { theme.chosen } else { theme.plain },
+        },
+        Run { text: gap + row.rest.join(" "), style: theme.muted },
+      ]
+      ui.styled_text(runs, wraps: false)
+    }
+  })
+}
+
+fn picker_heading(picker: Picker, columns: Size) {
+  name = title(:pick)
+  count = "{picker.rows.size.with_commas()} {if picker.rows.size == 1 { "word" } else { "words" }}"
+  if not picker.has_given_up() { return theme.heading(name, count) }
+
+  warning = "{count} · there may be more words or shorter ways"
+  has_room = display_width("{name} · {warning}") <= columns
+  theme.heading(name, if has_room { warning } else { "{count} or more" })
+}
+
+fn why_no_rows(picker: Picker) -> Str {
+  if picker.has_given_up() { return "None found before the search gave up." }
+  "Your word list has no ending for these letters."
 }

@@ -8,7 +8,8 @@ import ./supply { Supply }
 // How many suggestions of each kind are offered.
 pub const per_kind = 5
 
-pub type Kind = completion | ending | swap
+// A `pick` is the word that's chosen in the picker.
+pub type Kind = completion | ending | swap | pick
 
 // What taking a suggestion does to the letters that remain.
 pub type Effect = finishes | eases | neutral | strains

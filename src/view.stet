@@ -3,6 +3,7 @@ import extra/term_ui as ui
 import extra/tui
 import extra/tui { Run }
 import ./app { App, Notice }
+import ./endings { near_end }
 import ./gauges
 import ./heights { Heights, Needs }
 import ./keys
@@ -68,6 +69,11 @@ fn writing_screen(edit screen: Screen, columns: Size, rows: Size) {
 
   heights = Heights.of(rows, needs)
   has_headings = heights.headings > 0
+  if screen.app.picker is not none {
+    if ui.is_pressed(:page_up) { screen.app.move_in_picker(-picker_page(heights)) }
+    if ui.is_pressed(:page_down) { screen.app.move_in_picker(picker_page(heights)) }
+  }
+
   original_section(edit screen, needs.original, heights.original, has_headings)
 
   state = screen.app
@@ -88,11 +94,23 @@ fn writing_screen(edit screen: Screen, columns: Size, rows: Size) {
   }
 
   if heights.ledger > 0 { gauges.ledger(left, columns) }
-  if heights.gauges > 0 { gauges.balance_gauges(left, columns) }
-  if heights.verdict > 0 { gauges.verdict(left, is_preview, columns) }
-  offers.show(state, heights.offers, has_headings)
+  if state.picker is some(picker) {
+    // The picker needs its heading more than the verdict, since it's never open on an overdraft.
+    if has_headings { gauges.verdict(left, is_preview, columns) }
+    if heights.verdict > 0 {
+      offers.show_picker(picker, heights.gauges + heights.offers, columns)
+    }
+  } else {
+    if heights.gauges > 0 { gauges.balance_gauges(left, columns) }
+    if heights.verdict > 0 { gauges.verdict(left, is_preview, columns) }
+    offers.show(state, heights.offers, has_headings)
+  }
+
   theme.show_rows(footer.first_items(heights.footer))
 }
+
+// If there's no room for the picker's rows, she still sees the chosen word in her passage.
+fn picker_page(heights: Heights) -> Size { max(heights.gauges + heights.offers, 1) }
 
 fn original_section(edit screen: Screen, row_count: Size, height: Size, has_heading: Bool) {
   last_start = row_count - height
@@ -117,6 +135,7 @@ fn footer_rows(state: App, columns: Size) -> List<List<Run>> {
 
   help = match state.stage {
     :pasting => if state.original.draft.cells.is_empty() { empty_keys } else { pasting_keys }
+    :writing if state.picker is not none => picking_keys
     :writing => if state.chosen() is none { writing_keys } else { choosing_keys }
   }
 
@@ -134,7 +153,8 @@ const pasting_keys: List<(Str, Str)> = [
 
 const writing_keys: List<(Str, Str)> = [
   ("Tab", "suggestions"),
-  ("^K", "lock word"),
+  ("^F", "picker"),
+  ("^K", "lock"),
   ("^Z", "undo"),
   ("^Y", "redo"),
   ("^O", "original"),
@@ -149,6 +169,8 @@ const choosing_keys: List<(Str, Str)> = [
   ("^R", "restore"),
 ]
 
+const picking_keys: List<(Str, Str)> = [("Enter", "take"), ("↑↓", "choose"), ("Esc", "close")]
+
 // A path comes first, so that it's on one row if it can be, and a short terminal still shows it.
 table message(notice: Notice) -> Text {
   :refused(:locked)          => "That would change a locked word. Ctrl-K on the word unlocks it."
@@ -162,4 +184,7 @@ table message(notice: Notice) -> Text {
   :restored(word)            => "“{word}” is restored."
   :nothing_to_strike         => "Ctrl-X strikes out a previewed completion, or the word chosen in the picker."
   :nothing_to_restore        => "There's no struck word to restore."
+  :no_picker(:overdrawn)     => "No ending can be built while you're overdrawn."
+  :no_picker(:finished)      => "You've finished, so there's no ending to build."
+  :no_picker(:not_near_end)  => "You aren't near the end yet. The picker opens in the last {near_end} letters."
 }

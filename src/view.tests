@@ -18,6 +18,7 @@ const undo = "\x1a"
 const backspace = "\x7f"
 const strike = "\x18"
 const restore = "\x12"
+const pick = "\x06"
 
 type Player { screen: Screen, session: ui.Session }
 
@@ -536,4 +537,108 @@ test "with no word to strike, Ctrl-X says what it's for and changes nothing" {
   expect player.press(strike).text().contains("Ctrl-X strikes out")
   expect (player.screen.app.suggestions, player.screen.app.choice) == before
   expect player.press(restore).text().contains("no struck word to restore")
+}
+
+// Returns the picker's heading and then its rows, with one space between their words and no marks.
+fn picker_lines(frame: Frame) -> List<Text> {
+  lines = frame.text().lines().map(line => line.replace("─", "").words().list().join(" "))
+  heading = lines.find_where(line => line.starts_with("Picker")) else return []
+  rows = lines[heading + 1..].filter_map(line => {
+    "{try (line.strip_prefix("· ") else line.strip_prefix("★ "))}"
+  })
+
+  [lines[heading]] + rows
+}
+
+fn listed(frame: Frame) -> Text {
+  picker_lines(frame)[1..].map(line => line.cut(' ').0).join(" ")
+}
+
+fn previewed(frame: Frame) -> Text { styled_below(frame, "Your passage", theme.proposed) }
+
+test "Ctrl-F lists each word of an ending in place of the suggestions and gauges, until Esc" {
+  var player = Player.new("Dormitory", list: short_list)
+  frame = player.press(each("", "\t") + pick)
+  expect picker_lines(frame) == [
+    "Picker · 7 words", "dormitory", "room dirty", "dirty room", "moor dirty", "my rod riot",
+    "rod my riot", "riot my rod",
+  ]
+  expect previewed(frame) == "Dormitory" and player.pause().text() == frame.text()
+  expect not frame.text().contains("Vowels") and not frame.text().contains("Swaps")
+  expect previewed(player.press(down)) == "Room"
+
+  expect picker_lines(player.press(escape)).is_empty() and player.written() == ""
+  expect player.pause().text().contains("★ my rod riot")
+}
+
+test "a word from the picker goes at the end, and leaves a lock alone" {
+  var player = Player.new("Dormitory", list: short_list)
+  frame = player.press("dirty{lock}\x1b[H{pick}" + each("\r", " "))
+  expect player.written() == "[dirty] room"
+  expect picker_lines(frame).is_empty() and frame.text().contains("A perfect anagram")
+  _ = player.press(undo)
+  expect player.written() == "[dirty]"
+}
+
+test "Ctrl-F says why it can't open the picker" {
+  (original, keys, notice) = each(
+    ("Dormitory", "z", "while you're overdrawn"),
+    ("Dormitory", "dirty room", "You've finished"),
+    ("Dormitory", "dirty rooms", "while you're overdrawn"),
+    ("", "\t\r", "aren't near the end"),
+    ("", "\t\rz", "while you're overdrawn"),
+    ("a".repeat(25), "", "aren't near the end"),
+  )
+  var player = Player.new(original, list: short_list)
+  frame = player.press(keys + pick)
+  expect frame.text().contains(notice) and picker_lines(frame).is_empty()
+}
+
+test "an empty picker says that her list has no ending, and Enter does nothing there" {
+  (original, written) = each(("Dormitory", "dry"), ("a".repeat(25), "a"))
+  var player = Player.new(original, list: short_list)
+  frame = player.press("{written}{pick}{down}{page_down}\r ")
+  expect picker_lines(frame) == ["Picker · 0 words"] and player.written() == written
+  expect frame.text().contains("Your word list has no ending")
+}
+
+test "the picker pages through all its rows at any height, and leaves the original unscrolled" {
+  (rows, page) = each((2, 1), (4, 1), (5, 1), (7, 3), (12, 3), (24, 7))
+  var player = Player.new("a".repeat(20) + "\n.".repeat(30), (80, rows), runs_of_a(20))
+  expect picker_lines(player.press(pick))[0] == "Picker · 20 words"
+  for (keys, row) in [
+    (up, 0),
+    (page_down, page),
+    (down + page_down, 2 * page + 1),
+    (page_down.repeat(20) + down, 19),
+    (page_up, 19 - page),
+    (page_up.repeat(20), 0),
+  ] {
+    frame = player.press(keys)
+    word = "a".repeat(if row == 0 { 20 } else { row })
+    expect cursor_row(frame)?.trim().lower_ascii() == word and player.screen.first_row == 0
+    if rows >= 5 { expect ui.highlighted_text(frame).trim() == word }
+  }
+}
+
+fn runs_of_a(longest: Size) -> Text { List.filled_by(longest, at => "a".repeat(at + 1)).join(" ") }
+
+test "any other key or paste closes the picker, and then acts as usual" {
+  keys = each(
+    ",",
+    "1",
+    "\t",
+    right,
+    lock,
+    "\x17",
+    "\n",
+    "\x1bOP",
+    "\x1bb",
+    "\x1b[200~ro\x1b[201~",
+    edit_original,
+  )
+  var player = Player.new("Dormitory", list: short_list)
+  var other = Player.new("Dormitory", list: short_list)
+  expect player.press("dirty{pick}{down}{keys}").text() == other.press("dirty{keys}").text()
+  expect player.screen.app.rewrite.draft == other.screen.app.rewrite.draft
 }

@@ -49,6 +49,7 @@ pub fn Ways.search(edit self, left: Supply, words: Lexicon, prefix: [Char], effo
     }
   }
 
+  // A way of one word is only a lookup, so it's found even if the effort runs out before its turn.
   var turn = first_turn
   while not open.is_empty() and memory.spent < effort {
     open.retain(word => not @settle(word, index, edit memory, min(memory.spent + turn, effort)))

@@ -1,0 +1,120 @@
+// The picker's rows, what she has typed to narrow them, and which one is chosen.
+import ./draft { Draft }
+import ./endings { closing_edit }
+import ./letters { is_mark, letters_in }
+import ./lexicon { Lexicon, spelling }
+import ./phrases { Phrase }
+import ./suggestion { Effect, Suggestion, is_sound, propose }
+import ./supply { Supply }
+import ./ways { Ways }
+
+// This keeps a search to about half a second. On English letters, the built-in list seldom needs a
+// tenth of it.
+pub const max_effort = 200_000_000
+
+// A word, and a way to finish after it.
+pub data Row { word: Text, rest: List<Text> }
+
+pub fn Row.effect(self) -> Effect {
+  if @rest.is_empty() { :finishes } else { :neutral }
+}
+
+// The row's word goes in alone, and as an ending does.
+pub fn Row.offer(self, original: [Char], current: Draft) -> Suggestion {
+  propose(original, current, :pick, @word, [closing_edit(current, @word)], @effect())
+}
+
+// The state is copied at each key, so its large parts are frozen.
+pub type Picker {
+  left: Supply,
+  words: Frozen<Lexicon>,
+  effort: Int,
+  ways: Frozen<Ways>,
+  // There's nothing more to find about the words whose spelling begins with this.
+  settled: List<Char>? = none,
+  pub readonly typed: List<Char>,
+  pub readonly rows: Frozen<List<Row>> = Frozen.of([]),
+  // This is 0 if there are no rows.
+  pub readonly choice: Size = 0,
+}
+
+// Each of `promised` that's still an ending has its words listed, whatever the search finds.
+pub fn Picker.new(
+  take left: Supply,
+  take words: Frozen<Lexicon>,
+  promised: [Frozen<List<Text>>] = [],
+  take typed: List<Char> = [],
+  effort: Int = max_effort,
+) -> Picker {
+  spare = left.spare()
+  var ways = Ways.new()
+  for promise in promised {
+    if letters_in(promise.join(" ").char_list()).sorted() != spare { continue }
+    if positions_of(promise, words) is some(ending) { ways.learn(ending) }
+  }
+
+  var picker = Picker { left, words, effort, ways: Frozen.of(ways), typed }
+  picker.list_rows()
+  picker
+}
+
+// Returns none if one of these words has been struck.
+fn positions_of(texts: [Text], words: Lexicon) -> Phrase? {
+  var positions = List<Size>()
+  for text in texts {
+    positions.push(try words.words.find_where(word => word.text == text))
+  }
+
+  positions
+}
+
+pub fn Picker.chosen(self) -> read Row? { @rows.get(@choice) }
+
+// Moves the choice by this many rows, and stops at the ends.
+pub fn Picker.move_by(edit self, step: Int) {
+  @choice = (@choice + step).clamp(0, max(@rows.size - 1, 0))
+}
+
+pub fn Picker.type_in(edit self, chars: [Char]) {
+  @typed.extend(chars)
+  @list_rows()
+}
+
+// Erases the last letter or apostrophe, along with its marks.
+pub fn Picker.erase(edit self) {
+  if @typed.is_empty() { return }
+  @typed.truncate(@typed.find_last_where(char => not is_mark(char)) else 0)
+  @list_rows()
+}
+
+// Returns whether there may be more matching words, or shorter ways, than the rows have.
+pub fn Picker.has_given_up(self) -> Bool {
+  not (@settled is some(prefix) and spelling(@typed).first_items(prefix.size) == prefix)
+}
+
+// What an earlier search found is kept, so typing a listed word never loses it.
+fn Picker.list_rows(edit self) {
+  prefix = spelling(@typed)
+  if @has_given_up() {
+    var ways = copy @ways.value
+    if ways.search(@left, @words, prefix, @effort) { @settled = prefix }
+    @ways = Frozen.of(ways)
+  }
+
+  var ranked = List<(Bool, Size, Size, Row)>()
+  for position, ending in @ways.endings {
+    spelled = spelling(@words.words[position].text.char_list())
+    if spelled.first_items(prefix.size) != prefix { continue }
+    ranked.push((spelled != prefix, ending.size, position, row_of(position, ending, @words)))
+  }
+
+  ranked.sort_by(entry => (entry.0, entry.1, entry.2))
+  @rows = Frozen.of(ranked.map(entry => entry.3))
+  @choice = 0
+}
+
+fn row_of(position: Size, ending: Phrase, words: Lexicon) -> Row {
+  var rest = ending.map(at => words.words[at].text)
+  _ = rest.remove(ending.find(position) else panic("a word is in its own ending"))
+  Row { word: words.words[position].text, rest }
+}
