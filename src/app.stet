@@ -265,6 +265,28 @@ pub fn App.move_in_picker(edit self, step: Int) {
   @show_picker(next)
 }
 
+pub fn App.type_in_picker(edit self, chars: [Char]) {
+  claim @rewrite == old @rewrite
+
+  var next = @picker else return
+  next.type_in(chars)
+  @show_picker(next)
+}
+
+pub fn App.erase_in_picker(edit self) {
+  claim @rewrite == old @rewrite
+
+  var next = @picker else return
+  next.erase()
+  @show_picker(next)
+}
+
+// Undoes or redoes a step, and leaves the picker open if it could be opened there.
+pub fn App.perform_in_picker(edit self, command: Command) {
+  @perform(command)
+  @open_picker_if_possible()
+}
+
 // Takes the picker's chosen word, and goes on to the words that can come next.
 pub fn App.take_pick(edit self) {
   row = @picker?.chosen() else return

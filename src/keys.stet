@@ -4,7 +4,7 @@ import extra/tui { Event }
 import ./app { App }
 import ./editor { Command }
 import ./layout { Layout }
-import ./letters { clean }
+import ./letters { clean, is_word_part }
 
 const sample_passage = "It is a truth universally acknowledged, that a single man in possession of "
   + "a good fortune, must be in want of a wife."
@@ -51,6 +51,10 @@ fn handle_picking(edit state: App, event: Event) -> Bool {
     :key(:escape, :plain) => state.close_picker()
     :key(:down, :plain) => state.move_in_picker(1)
     :key(:up, :plain) => state.move_in_picker(-1)
+    :key(:char(char), :plain) if is_word_part(char) => state.type_in_picker(clean("{char}"))
+    :key(:backspace, :plain) | :key(:char('h'), :ctrl) => state.erase_in_picker()
+    :key(:char('z'), :ctrl) => state.perform_in_picker(:undo)
+    :key(:char('y'), :ctrl) => state.perform_in_picker(:redo)
     else => return false
   }
 

@@ -3,6 +3,7 @@ import extra/term_ui as ui
 import extra/tui { Run, Style, display_width }
 import ./app { App }
 import ./endings { near_end }
+import ./letters { text_of }
 import ./picker { Picker }
 import ./suggestion { Effect, Kind }
 import ./theme
@@ -94,7 +95,12 @@ pub fn show_picker(picker: Picker, height: Size, columns: Size) {
 }
 
 fn picker_heading(picker: Picker, columns: Size) {
-  name = title(:pick)
+  name = if picker.typed.is_empty() {
+    "{title(:pick)}"
+  } else {
+    "{title(:pick)}: {text_of(picker.typed)}"
+  }
+
   count = "{picker.rows.size.with_commas()} {if picker.rows.size == 1 { "word" } else { "words" }}"
   if not picker.has_given_up() { return theme.heading(name, count) }
 
@@ -104,6 +110,9 @@ fn picker_heading(picker: Picker, columns: Size) {
 }
 
 fn why_no_rows(picker: Picker) -> Str {
-  if picker.has_given_up() { return "None found before the search gave up." }
-  "Your word list has no ending for these letters."
+  match (picker.has_given_up(), picker.typed.is_empty()) {
+    (true, _) => "None found before the search gave up. Type a word to ask about it."
+    (false, true) => "Your word list has no ending for these letters."
+    (false, false) => "Your word list has no ending with a word that begins this way."
+  }
 }

@@ -261,3 +261,20 @@ test "piped input is refused with a message that says what to do" {
     expect window.wait_for_exit(10s) == 1 and window.stderr() == piped_refusal
   })
 }
+
+test "nothing of the picker's preview is printed or rescued" {
+  is_quitting = each(true, false)
+  on_machine([("words.txt", "my room dirty dry rod moor riot dormitory")], () => {
+    window = open_window("dirty \x06mo", "--words words.txt")
+    expect screen_of(window).contains("dirty moor")
+    if is_quitting {
+      window.type_text("\x11")
+      expect window.wait_for_exit(10s) == 0
+    } else {
+      depart(window, :window_closes)
+      expect read_file("{own_folder}/rescued-1.txt") == "dirty \n"
+    }
+
+    expect printed_by(window) == "dirty \n"
+  })
+}

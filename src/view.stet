@@ -169,7 +169,13 @@ const choosing_keys: List<(Str, Str)> = [
   ("^R", "restore"),
 ]
 
-const picking_keys: List<(Str, Str)> = [("Enter", "take"), ("↑↓", "choose"), ("Esc", "close")]
+const picking_keys: List<(Str, Str)> = [
+  ("Enter", "take"),
+  ("↑↓", "choose"),
+  ("a–z", "narrow"),
+  ("Esc", "close"),
+  ("^Z", "undo"),
+]
 
 // A path comes first, so that it's on one row if it can be, and a short terminal still shows it.
 table message(notice: Notice) -> Text {

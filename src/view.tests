@@ -15,6 +15,7 @@ const escape = "\x1b"
 const lock = "\x0b"
 const edit_original = "\x0f"
 const undo = "\x1a"
+const redo = "\x19"
 const backspace = "\x7f"
 const strike = "\x18"
 const restore = "\x12"
@@ -641,4 +642,80 @@ test "any other key or paste closes the picker, and then acts as usual" {
   var other = Player.new("Dormitory", list: short_list)
   expect player.press("dirty{pick}{down}{keys}").text() == other.press("dirty{keys}").text()
   expect player.screen.app.rewrite.draft == other.screen.app.rewrite.draft
+}
+
+test "she builds an ending word by word, with undo, redo and a comma of her own" {
+  var player = Player.new("Dormitory", list: short_list)
+  expect listed(player.press("{pick}ri\r")) == "my rod" and player.written() == "Riot"
+  expect listed(player.press("{down} ")) == "my" and player.written() == "Riot rod"
+  undone = player.press("m{undo}")
+  expect listed(undone) == "my rod" and previewed(undone) == " my" and player.written() == "Riot"
+  expect listed(player.press("r{redo}")) == "my" and player.written() == "Riot rod"
+  expect picker_lines(player.press(",")).is_empty() and player.written() == "Riot rod,"
+
+  finished = player.press("{pick}\r")
+  expect player.written() == "Riot rod, my" and picker_lines(finished).is_empty()
+  expect finished.text().contains("A perfect anagram")
+}
+
+test "what she types shows in the heading and narrows the rows, and Backspace erases only that" {
+  var player = Player.new("no no noon", list: "noon no on")
+  expect picker_lines(player.press("1{pick}"))
+    == ["Picker · 3 words", "noon noon", "no noon no", "on noon no"]
+  expect picker_lines(player.press("NO")) == ["Picker: NO · 2 words", "no noon no", "noon noon"]
+  frame = player.press("x\r")
+  expect picker_lines(frame) == ["Picker: NOx · 0 words"]
+  expect frame.text().contains("no ending with a word that begins this way")
+
+  erase = each(backspace, "\x08")
+  expect listed(player.press(erase)) == "no noon"
+  expect listed(player.press(erase.repeat(5))) == "noon no on" and player.written() == "1"
+}
+
+test "an apostrophe or a separate accent narrows the picker, and doesn't close it" {
+  var player = Player.new("test", list: "test te'st")
+  expect listed(player.press("{pick}te\u{301}’")) == "te'st" and player.written() == ""
+}
+
+test "undo closes the picker where Ctrl-F couldn't open it, and not if there's nothing to undo" {
+  (original, keys) = each(
+    ("a".repeat(25), "a"),
+    ("Dormitory", "z{backspace}"),
+    ("Dormitory", "dirty room{backspace}"),
+  )
+  var player = Player.new(original, list: short_list)
+  expect not picker_lines(player.press(keys + pick)).is_empty()
+  expect picker_lines(player.press(undo)).is_empty()
+
+  player = Player.new("Dormitory", list: short_list)
+  frame = player.press("{pick}r{undo}")
+  expect picker_lines(frame)[0] == "Picker · 7 words" and frame.text().contains("nothing to undo")
+}
+
+test "the heading says when the search gave up, and she can then ask about one word" {
+  (columns, heading) = each(
+    (80, "Picker · 0 words · there may be more words or shorter ways"),
+    (30, "Picker · 0 words or more"),
+  )
+  var player = Player.new("", (columns, 24))
+  player.screen.app = App.new(clean("Dormitory"), Lexicon.parse("dry dirt trod my rod riot"), 150)
+  frame = player.press(pick)
+  expect picker_lines(frame) == [heading] and frame.text().contains("None found before")
+  expect picker_lines(player.press("rio")) == ["Picker: rio · 1 word", "riot my rod"]
+}
+
+test "the built-in list has 1,024 next words for the sample passage" {
+  set_time_limit(120s)
+  written = "A wise woman knows that no gentleman of good fortune is safe until a lady gives up his"
+  var player = Player.new("")
+  player.screen.app = App.new([], Lexicon.starter())
+  frame = player.press("\t\r\x1b[200~{written}\x1b[201~{pick}")
+  expect picker_lines(frame)[0] == "Picker · 1,024 words"
+    and listed(frame).starts_with("an in and ")
+  rows = player.screen.app.picker?.rows else panic("the picker is open")
+  expect rows.map(row => row.rest.size) == List.filled(841, 3) + List.filled(183, 4)
+
+  next = player.press("title\r")
+  expect player.written() == "{written} title" and picker_lines(next)[0] == "Picker · 566 words"
+  expect listed(next).starts_with("bat raft decision ")
 }
