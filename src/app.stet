@@ -233,9 +233,11 @@ pub fn App.open_picker(edit self) {
   }
 }
 
-fn App.open_picker_if_possible(edit self) {
+fn App.open_picker_if_possible(edit self, typed: [Char] = [], row: Size = 0) {
   if @obstacle() is not none { return }
-  @show_picker(Picker.new(@supply(), @words.usable, @promised, effort: @picker_effort))
+  var next = Picker.new(@supply(), @words.usable, @promised, typed, @picker_effort)
+  next.move_by(row)
+  @show_picker(next)
 }
 
 // Puts the picker in place of the suggestions, and previews its chosen word.
@@ -295,7 +297,7 @@ pub fn App.take_pick(edit self) {
   @open_picker_if_possible()
 }
 
-// Strikes the previewed completion's word out of her list.
+// Strikes the picker's chosen word, or a previewed completion, out of her list.
 pub fn App.strike(edit self) {
   claim @rewrite == old @rewrite
 
@@ -306,12 +308,12 @@ pub fn App.strike(edit self) {
 
   @words.strike(word)
   @notice = :struck(word)
-  @suggest()
+  @follow_list(@picker?.choice else 0)
 }
 
 fn App.word_to_strike(self) -> Text? {
   offer = try @chosen()
-  if offer.kind is :completion { offer.label } else { none }
+  if offer.kind is :completion | :pick { offer.label } else { none }
 }
 
 pub fn App.restore(edit self) {
@@ -323,7 +325,14 @@ pub fn App.restore(edit self) {
   }
 
   @notice = :restored(word)
+  @follow_list(0)
+}
+
+// Starts afresh from her list as it is now. An open picker keeps what she typed, and chooses `row`.
+fn App.follow_list(edit self, row: Size) {
+  typed = @picker.map(open => copy open.typed)
   @suggest()
+  if typed is some(chars) { @open_picker_if_possible(chars, row) }
 }
 
 // Returns the passage that the keys edit.

@@ -55,6 +55,8 @@ fn handle_picking(edit state: App, event: Event) -> Bool {
     :key(:backspace, :plain) | :key(:char('h'), :ctrl) => state.erase_in_picker()
     :key(:char('z'), :ctrl) => state.perform_in_picker(:undo)
     :key(:char('y'), :ctrl) => state.perform_in_picker(:redo)
+    :key(:char('x'), :ctrl) => state.strike()
+    :key(:char('r'), :ctrl) => state.restore()
     else => return false
   }
 

@@ -174,6 +174,8 @@ const picking_keys: List<(Str, Str)> = [
   ("↑↓", "choose"),
   ("a–z", "narrow"),
   ("Esc", "close"),
+  ("^X", "strike"),
+  ("^R", "restore"),
   ("^Z", "undo"),
 ]
 

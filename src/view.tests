@@ -719,3 +719,43 @@ test "the built-in list has 1,024 next words for the sample passage" {
   expect player.written() == "{written} title" and picker_lines(next)[0] == "Picker · 566 words"
   expect listed(next).starts_with("bat raft decision ")
 }
+
+test "a word that's struck in the picker is gone from its rows, the endings and the completions" {
+  var player = Player.new("Dormitory", list: short_list)
+  frame = player.press("{pick}{down}{down}{strike}")
+  expect frame.text().contains("“dirty” is struck")
+  expect listed(frame) == "dormitory my rod riot" and ui.highlighted_text(frame).trim() == "rod"
+
+  _ = player.press(escape)
+  _ = player.pause()
+  expect player.offered(:ending) == ["dormitory", "my rod riot"]
+  for keys in ["di", "{edit_original}\r"] {
+    expect first_offers(player.press(keys)).starts_with("None fit here.")
+  }
+
+  expect first_offers(player.press(restore)).words().get(1) == "dirty"
+  expect player.press(restore).text().contains("no struck word to restore")
+}
+
+test "striking and restoring keep the picker open, with what she typed" {
+  var player = Player.new("Dormitory", list: short_list)
+  struck = player.press("{pick}r{page_down}{strike}")
+  expect picker_lines(struck) == ["Picker: r · 1 word", "room dirty"]
+    and previewed(struck) == "Room"
+  expect listed(player.press(strike)) == ""
+  expect player.press(strike).text().contains("Ctrl-X strikes out")
+  expect listed(player.press(restore)) == "room"
+  expect previewed(player.press("{backspace}{down}{down}")) == "Dirty"
+
+  restored = player.press(restore)
+  expect listed(restored) == "dormitory room dirty moor my rod riot"
+  expect restored.text().contains("“riot” is restored") and previewed(restored) == "Dormitory"
+  expect previewed(player.press("{down}{restore}")) == "Room"
+}
+
+test "the key help gives the new keys, on one row of an ordinary terminal" {
+  (keys, expected) = each(("", "^F"), ("\t", each("^X", "^R")), (pick, each("^X", "^R", "Esc")))
+  var player = Player.new("Dormitory")
+  expect player.press(keys).text().lines()[23].contains(expected)
+  expect footer_rows(player.screen.app, 78).size == 1
+}
