@@ -1,7 +1,7 @@
 # Notes
 
 ## Open questions
-None.
+- Keys typed ahead are meant to act as if typed slowly, but a terminal sends Esc and a quick next key just as it sends Alt and that key. In the picker they're taken as two keys, so Alt-D closes it and types a d. The exceptions are Alt-B, Alt-F, Alt-Backspace, Alt-Left and Alt-Right, which keep their meanings, and O and [, which begin other keys' codes. Should the picker give up those Alt keys too?
 
 ## Rules that must always hold
 1. For every letter, the number I've used plus the number remaining is the number in the original. If I use too many, I'm shown the overdraft.

@@ -1,6 +1,7 @@
 // Plays generated games, and judges each suggestion from the text alone.
 import ./fixtures { marked }
 import ./letters { clean, text_of }
+import ./picker { Row }
 
 type Piece = Int where 0 <= it < 10
 
@@ -13,6 +14,7 @@ type Step =
   | undo
   | take_offer(u8)
   | add_to_original(Piece)
+  | take_from_picker(u8)
 
 const pieces: [Str] = ["tea ", "Rose", "a", " ", "no", "z", "'", ". ", "t", "it's "]
 
@@ -35,6 +37,11 @@ fn App.play(edit self, step: Step) {
       @edit_original()
       @perform(:insert(clean(pieces[piece])))
       @start_writing()
+    }
+    :take_from_picker(row) => {
+      @open_picker()
+      @move_in_picker(row % 15)
+      @take_pick()
     }
   }
 }
@@ -135,4 +142,122 @@ test "every kind of suggestion is spaced and capitalized to suit every kind of q
   app.perform(:insert(clean(written.replace("dirty", typed))))
   app.run_search()
   expect marked(app.suggestions[app.positions_of(kind)[0]].outcome).trim_end() == written + added
+}
+
+fn App.rows(self) -> List<Row> {
+  if @picker is some(open) { copy open.rows.value } else { [] }
+}
+
+type Errand = stay | type_a_word | undo_and_redo | close_and_open | strike_and_restore
+
+// Each of these leaves the picker open on the same letters, with nothing typed.
+fn App.run_errand(edit self, errand: Errand) {
+  match errand {
+    :stay => {}
+    :type_a_word => {
+      @type_in_picker(['t'])
+      @erase_in_picker()
+    }
+    :undo_and_redo => for command in [Command.undo, :redo] { @perform_in_picker(command) }
+    :close_and_open => {
+      @perform(:insert([',']))
+      @open_picker()
+    }
+    :strike_and_restore => {
+      @strike()
+      @restore()
+    }
+  }
+}
+
+type Turns = List<(u8, Errand)> where 1 <= it.size <= 4
+
+test "whichever rows she takes, the picker leads her to the end, however little it can search" (
+  first: Piece,
+  turns: Turns,
+  effort: u8,
+) {
+  original = clean("A rose is no stone, Otis, to rest on")
+  var app = App.new(original, Lexicon.parse(word_list), 1000 + 20 * Int(effort))
+  app.perform(:insert(clean("no stone")))
+  app.open_picker()
+  app.type_in_picker(clean(pieces[first]).first_items(1).filter(char => char is 'a'..='z'))
+  if app.rows().is_empty() { return }
+
+  // From here on, the search finds nothing that takes more than a lookup.
+  if effort % 2 == 0 { app.picker_effort = 0 }
+  for turn in 0..24 {
+    for row in app.rows() {
+      whole = app.rewrite.draft.chars() + clean(row.word + row.rest.join(""))
+      expect letters_in(whole).sorted() == letters_in(original).sorted()
+    }
+
+    (step, errand) = turns[turn % turns.size]
+    app.move_in_picker(step % app.rows().size)
+    taken = app.rows()[app.picker?.choice else 0]
+    app.take_pick()
+    if taken.rest.is_empty() { break }
+
+    app.run_errand(errand)
+    expect taken.rest.all(word => app.rows().any(row => row.word == word))
+  }
+
+  expect app.picker is none and app.supply().is_used_up()
+}
+
+type Move = play(Step) | strike_offer(u8) | strike_row(u8) | restore
+type Moves = List<Move> where it.size <= 10
+
+// Returns the words of her list that are on offer in any way.
+fn App.words_on_offer(self) -> List<Text> {
+  labels = @suggestions.map(offer => offer.label.split_text("→").last() else "")
+  offered = labels.flat_map(label => label.replace(", then", "").words().map(word => "{word}"))
+  (offered + @rows().flat_map(row => [row.word] + row.rest)).map(word => word.lower_ascii())
+}
+
+test "a struck word is never on offer, and the rest is as if her list had never had it" (
+  moves: Moves,
+) {
+  var app = App.new(clean("Senator Otis"), Lexicon.parse(word_list)), struck = List<Text>()
+  for move in moves {
+    match move {
+      :play(step) => {
+        app.close_picker()
+        app.play(step)
+      }
+      :strike_offer(turns) => {
+        app.close_picker()
+        for _ in 0..=turns % 7 { app.choose_next(1) }
+        if app.chosen() is some(offer) and offer.kind is :completion { struck.push(offer.label) }
+        app.strike()
+      }
+      :strike_row(row) => {
+        app.close_picker()
+        app.open_picker()
+        app.move_in_picker(row % 15)
+        if app.picker?.chosen() is some(chosen) { struck.push(chosen.word) }
+        app.strike()
+      }
+      :restore => {
+        app.restore()
+        _ = struck.pop()
+      }
+    }
+
+    app.run_search()
+    expect not struck.any(word => app.words_on_offer().has(word.lower_ascii()))
+
+    shorter = word_list.words().filter(word => not struck.has(word)).join(" ")
+    var other = App.new(app.original.draft.chars(), Lexicon.parse(shorter))
+    other.rewrite = app.rewrite
+    other.start_writing()
+    if app.picker is none {
+      other.run_search()
+      expect app.suggestions == other.suggestions
+    } else {
+      other.open_picker()
+      expect app.rows().map(row => (row.word, row.rest.size))
+        == other.rows().map(row => (row.word, row.rest.size))
+    }
+  }
 }

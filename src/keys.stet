@@ -18,6 +18,7 @@ pub fn handle(edit state: App, event: Event, columns: Size) -> Bool {
     if event is :key(:page_up | :page_down, :plain) { return false }
     if handle_picking(edit state, event) { return true }
     state.close_picker()
+    if key_after_escape(event) is some(next) { return handle(edit state, next, columns) }
   }
 
   if state.chosen() is not none and handle_choice(edit state, event) { return true }
@@ -61,6 +62,18 @@ fn handle_picking(edit state: App, event: Event) -> Bool {
   }
 
   true
+}
+
+// If she types Esc and another key while the picker is searching, they're read together, as Alt and
+// that key. This returns the second key, unless the two have a meaning of their own.
+fn key_after_escape(event: Event) -> Event? {
+  if editing_command(event) is not none { return none }
+  match event {
+    :key(key, :alt) => :key(key, :plain)
+    :key(key, :ctrl_alt) => :key(key, :ctrl)
+    :key(key, :alt_shift) => :key(key, :shift)
+    else => none
+  }
 }
 
 // While a suggestion is chosen, these keys work on the suggestions and not on the text.

@@ -19,7 +19,9 @@ pub data Screen { app: App, first_row: Size = 0, has_pressed_ctrl_c: Bool = fals
 // This runs again after every key or timer, so change the state only inside a handler.
 pub fn show(edit screen: Screen) {
   // If Ctrl-C were left to ui.run, it would look the same as a terminal that has gone.
-  if ui.is_pressed(:char('c'), mods: :ctrl) {
+  // An Esc that's typed ahead in the picker is read as Alt.
+  if ui.is_pressed(:char('c'), mods: :ctrl)
+      or (screen.app.picker is not none and ui.is_pressed(:char('c'), mods: :ctrl_alt)) {
     screen.has_pressed_ctrl_c = true
     ui.quit()
   }
@@ -190,7 +192,7 @@ table message(notice: Notice) -> Text {
   :rescued(path)             => "{path} holds a rescued passage."
   :struck(word)              => "“{word}” is struck out. Ctrl-R restores it."
   :restored(word)            => "“{word}” is restored."
-  :nothing_to_strike         => "Ctrl-X strikes out a previewed completion, or the word chosen in the picker."
+  :nothing_to_strike         => "Ctrl-X strikes out the chosen word, in the picker or among the completions."
   :nothing_to_restore        => "There's no struck word to restore."
   :no_picker(:overdrawn)     => "No ending can be built while you're overdrawn."
   :no_picker(:finished)      => "You've finished, so there's no ending to build."

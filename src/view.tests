@@ -366,6 +366,11 @@ table Stroke   | keys: Str {
   take_first   | "\t\r"
   cancel       | escape
   add_a_letter | "\x0fe\r"
+  open_picker  | pick
+  pick_first   | "\x06\r"
+  pick_last    | "\x06\x1b[6~ "
+  strike_out   | strike
+  bring_back   | restore
 }
 
 type Strokes = List<Stroke> where it.size <= 12
@@ -758,4 +763,47 @@ test "the key help gives the new keys, on one row of an ordinary terminal" {
   var player = Player.new("Dormitory")
   expect player.press(keys).text().lines()[23].contains(expected)
   expect footer_rows(player.screen.app, 78).size == 1
+}
+
+test "an Esc that's typed ahead in the picker doesn't swallow the next key" {
+  next = each("di", "D", " ", "\r", "\t", "\x1b[Z", up, escape, pick, undo, strike)
+  var hasty = Player.new("Dormitory"), slow = Player.new("Dormitory")
+  for keys in ["my", pick, escape] { _ = slow.press(keys) }
+  expect hasty.press("my{pick}{escape}{next}").text() == slow.press(next).text()
+}
+
+test "Ctrl-Q and Ctrl-C quit from the picker, even right behind an Esc" {
+  var player = Player.new("Dormitory")
+  _ = player.press(pick + each("", escape) + each("\x11", "\x03"))
+  expect player.session.has_quit() and player.written() == ""
+}
+
+// A lone Esc has a test of its own, and here it's sent as a key that can't be mistaken for Alt.
+fn Player.queue(edit self, stroke: Stroke) {
+  if stroke is :cancel {
+    @session.send_event(:key(:escape, :plain))
+  } else {
+    @session.send_keys(stroke.keys)
+  }
+}
+
+test "keys typed ahead give what keys typed slowly do, even if the picker's search gives up" (
+  strokes: Strokes,
+  effort: u8?,
+) {
+  var hasty = Player.new("Dormitory"), slow = Player.new("Dormitory")
+  if effort is some(steps) {
+    hasty.screen.app = App.new(clean("Dormitory"), Lexicon.parse(word_list), 4 * Int(steps))
+    slow.screen = hasty.screen
+  }
+
+  for stroke in [Stroke.open_picker] + strokes {
+    hasty.queue(stroke)
+    slow.queue(stroke)
+    _ = slow.press("")
+    _ = slow.pause()
+  }
+
+  _ = hasty.press("")
+  expect hasty.pause().text() == slow.pause().text()
 }
