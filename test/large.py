@@ -41,8 +41,25 @@ def read_until(keyboard, text, label):
     return output
 
 
+def take_an_ending(keyboard):
+    os.write(keyboard, b"\t\x1b[C\r")
+    read_until(keyboard, "A perfect anagram", "ending")
+
+
+def pick_an_ending(keyboard):
+    """Undoes the ending, strikes the picker's first word, and builds another from a later row."""
+    os.write(keyboard, b"\x1a\x06")
+    read_until(keyboard, "Picker", "picker")
+    os.write(keyboard, b"\x18")
+    read_until(keyboard, "is struck", "strike")
+    os.write(keyboard, b"\x12")
+    read_until(keyboard, "is restored", "restore")
+    os.write(keyboard, b"\x1b[6~" * 20 + b"\r" * len(LAST_LETTERS))
+    read_until(keyboard, "A perfect anagram", "picked ending")
+
+
 def finish(word_count):
-    """Pastes all but the last 22 letters of a passage, takes an ending, and checks the result."""
+    """Pastes all but the last 22 letters of a passage, ends it in two ways, and checks the result."""
     print(f"a passage of {word_count} words")
     written = " ".join(make_words(word_count))
     original = f"{written} {LAST_LETTERS}"
@@ -60,8 +77,8 @@ def finish(word_count):
             keys.write(f"\x1b[200~{written} \x1b[201~")
         read_until(keyboard, "Searching", "paste")
         read_until(keyboard, "→", "search")
-        os.write(keyboard, b"\t\x1b[C\r")
-        read_until(keyboard, "A perfect anagram", "ending")
+        take_an_ending(keyboard)
+        pick_an_ending(keyboard)
         os.write(keyboard, b"\x11")
         printed = read_until(keyboard, None, "quit").decode()
         assert program.wait() == 0
