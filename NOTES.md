@@ -23,6 +23,7 @@
 - A rescue file's N is one more than the highest there. It's a whole number from 1 with no leading zero, and other names are ignored. If the folder can be written but not read, N is the first that's free.
 - The notice of a rescue file stays until her first key or paste. At the start, it takes the place of the notice that the original has no letters. A missing or unreadable folder gives no notice and no error.
 - After a rescue, the passage is still printed, and one line on standard error names the file or says that it couldn't be written. Failing to print never stops the rescue, and a failed rescue never stops the printing. A signal leaves the program 5 seconds, so it gives up on the disk after 4.
+- Once the program is told to stop, keys that she typed ahead are handled for a fifth of a second more, and the rest are dropped, so that slow searches can't keep it from rescuing her passage.
 - Case and accents are ignored, so É spends an e. A letter of any other alphabet, or one like ø or ß, is counted as itself. Typeset ligatures such as ﬁ are spelled out. Everything else is free, including a letter that can't be seen.
 - Marks are free, even those that some alphabets treat as letters, since a passage doesn't say which language's alphabet it means. So is a Hangul vowel or final that forms no modern syllable.
 - The first copies of a letter fade from the original, and the last copies in the new passage are the overdraft.

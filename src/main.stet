@@ -54,6 +54,7 @@ fn run_on_screen(edit state: Screen) -> ui.Ending {
   (ending, received) = terminal.full_screen(time_to_stop, screen => {
     cause = with Stdout = stopping.InterruptibleOutput {}, ScreenIo = screen.io() {
       ui.run(edit state, options, (edit draft, edit provider) => with ui.View = edit provider {
+        ui.intercept_keys(_ => draft.last_keys.is_too_late())
         view.show(edit draft)
       })
     }

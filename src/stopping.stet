@@ -19,6 +19,22 @@ pub fn until_other_signal(work: fn() -> u8) -> u8 {
   }))
 }
 
+// Keys that were read together are handled with no wait between them, and each may start a search.
+// So a held key could use up all the time that a signal allows. Quick ones fit in this much of it.
+const time_for_last_keys = 200ms
+
+pub type LastKeys { deadline: MonotonicTime? = none }
+
+pub fn LastKeys.new() -> LastKeys { LastKeys {} }
+
+// Lets a signal arrive, and returns whether the next key has to be dropped.
+pub fn LastKeys.is_too_late(edit self) -> Bool {
+  if tasks.yield_now() { return false }
+  deadline = @deadline else (Clock.monotonic() + time_for_last_keys)
+  @deadline = deadline
+  Clock.monotonic() > deadline
+}
+
 // An output that a signal can always interrupt, even if the terminal has stalled. A plain write
 // would block the whole program, so it's held back for the next frame. Any that no frame follows
 // are dropped, but they're only a last frame and a reset that terminal.full_screen repeats.

@@ -11,10 +11,16 @@ import ./letters { letters_in }
 import ./layout { Layout }
 import ./offers
 import ./passages
+import ./stopping { LastKeys }
 import ./theme
 
 // `first_row` is how far the original has been scrolled.
-pub data Screen { app: App, first_row: Size = 0, has_pressed_ctrl_c: Bool = false }
+pub data Screen {
+  app: App,
+  first_row: Size = 0,
+  has_pressed_ctrl_c: Bool = false,
+  last_keys: LastKeys = LastKeys.new(),
+}
 
 // This runs again after every key or timer, so change the state only inside a handler.
 pub fn show(edit screen: Screen) {

@@ -10,6 +10,7 @@ import subprocess
 import tempfile
 import termios
 import time
+from itertools import combinations
 from pathlib import Path
 
 LONG_PASSAGE = "Zzz " + "dirty room " * 6_000 + "é"
@@ -18,11 +19,11 @@ LONG_PASSAGE = "Zzz " + "dirty room " * 6_000 + "é"
 class Window:
     """The program on a terminal of its own, with a passage that ends in é pasted into it."""
 
-    def __init__(self, home, passage, size=(24, 80)):
+    def __init__(self, home, passage, size=(24, 80), original="Dormitory", arguments=()):
         self.keyboard, self.terminal = pty.openpty()
         fcntl.ioctl(self.terminal, termios.TIOCSWINSZ, struct.pack("4H", *size, 0, 0))
         self.program = subprocess.Popen(
-            [os.environ["PROGRAM"]],
+            [os.environ["PROGRAM"], *arguments],
             stdin=self.terminal,
             stdout=self.terminal,
             stderr=self.terminal,
@@ -31,7 +32,7 @@ class Window:
             preexec_fn=lambda: fcntl.ioctl(0, termios.TIOCSCTTY, 0),
         )
         self.read_until("sample")
-        os.write(self.keyboard, b"Dormitory\r")
+        os.write(self.keyboard, f"{original}\r".encode())
         self.read_until("redo")
         with open(os.dup(self.keyboard), "w", encoding="utf-8") as keys:
             keys.write(f"\x1b[200~{passage}\x1b[201~")
@@ -84,8 +85,23 @@ def stop_while_stalled(passage, last_read, keys=""):
     assert rescued(home) == {"rescued-1.txt": f"{passage}\n"}, f"lost after {last_read + keys!r}"
 
 
+def close_while_searching():
+    """She has typed far ahead in the picker, and each key starts a search that has to give up."""
+    home = Path(tempfile.mkdtemp(dir=os.getcwd()))
+    alphabet = "abcdefghijklmnopqrstuvw"  # No words of three letters add up to 23.
+    (home / "words.txt").write_text(" ".join(map("".join, combinations(alphabet, 3))))
+    window = Window(home, "é", original=f"e{alphabet}", arguments=["--words", home / "words.txt"])
+    window.read_until("é")
+    os.write(window.keyboard, b"\x06" + b"a\x7f" * 100)
+    time.sleep(0.3)
+    window.close()
+    assert window.program.wait(30) == -signal.SIGHUP
+    assert rescued(home) == {"rescued-1.txt": "é\n"}
+
+
 close_together([LONG_PASSAGE])
 close_together([f"dirty {n} é" for n in range(8)])
+close_while_searching()
 
 # The terminal stalls between two frames, and then in the middle of one. No suggestion has the text
 # that's waited for, so it shows that the paste has been read.
