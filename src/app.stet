@@ -53,10 +53,31 @@ pub type App {
 }
   // What's on offer is never left over from an earlier state of either passage.
   claim every offer in @suggestions { is_sound(offer, @original.draft.chars(), @rewrite.draft) }
+  claim if @picker is some(open) { is_current(open, @original.draft, @rewrite.draft, @words) }
+  // No row of the picker is a dead end, or has a word that she has struck.
+  claim if @picker is some(open) {
+    every row in open.rows {
+      is_anagram(@original.draft.chars(), @rewrite.draft.chars() + row.chars())
+        and not @words.struck.has(row.word)
+        and every word in row.rest { not @words.struck.has(word) }
+    }
+  }
+  // Nor is a struck word offered alone.
+  claim every offer in @suggestions {
+    if offer.kind is :completion | :pick { not @words.struck.has(offer.label) }
+  }
   // Nothing that she can do loses what's in either passage.
   claim every method {
     keeps_writing(@rewrite, old @rewrite) and keeps_writing(@original, old @original)
   }
+
+// Returns whether the picker was made for these letters and this list.
+spec fn is_current(open: Picker, original: Draft, rewrite: Draft, words: WordList) -> Bool {
+  open.words == words.usable and every letter: Letter {
+    occurrences(rewrite.chars(), letter) + open.left.remaining(letter)
+      == occurrences(original.chars(), letter)
+  }
+}
 
 // Starts at the writing if the original has any letters.
 pub fn App.new(original: [Char], take words: Lexicon, picker_effort: Int = max_effort) -> App {
@@ -95,7 +116,7 @@ pub fn App.perform(edit self, command: Command) {
     has_same_locks(@rewrite.draft, old @rewrite.draft)
   }
 
-  @suggestions.clear()
+  _ = @withdraw()
   refusal = match @stage {
     :pasting => @original.perform(command)
     :writing => @rewrite.perform(command)
@@ -103,6 +124,13 @@ pub fn App.perform(edit self, command: Command) {
 
   @notice = refusal.map(reason => Notice.refused(reason))
   @suggest()
+}
+
+// Takes back all that's on offer, before a change that would leave it out of date. Returns the
+// picker if it was open.
+fn App.withdraw(edit self) -> Picker? {
+  @suggestions.clear()
+  @picker.take()
 }
 
 // Starts the suggestions afresh, and closes the picker. Only the completions are quick enough to
@@ -211,7 +239,7 @@ pub fn App.accept(edit self) {
 
   if @choice is none { return }
   outcome = copy @shown_draft()
-  @suggestions.clear()
+  _ = @withdraw()
   @rewrite.advance(outcome)
   @suggest()
 }
@@ -242,6 +270,8 @@ fn App.open_picker_if_possible(edit self, typed: [Char] = [], row: Size = 0) {
 
 // Puts the picker in place of the suggestions, and previews its chosen word.
 fn App.show_picker(edit self, take next: Picker) {
+  proved require is_current(next, @original.draft, @rewrite.draft, @words)
+
   @suggestions.clear()
   @choice = none
   if next.chosen() is some(row) {
@@ -291,6 +321,9 @@ pub fn App.perform_in_picker(edit self, command: Command) {
 
 // Takes the picker's chosen word, and goes on to the words that can come next.
 pub fn App.take_pick(edit self) {
+  claim if old @picker?.chosen() is not none { @rewrite.draft == (old self).shown_draft() }
+  claim has_same_locks(@rewrite.draft, old @rewrite.draft)
+
   row = @picker?.chosen() else return
   _ = @promised.push_unique(Frozen.of(row.rest))
   @accept()
@@ -306,9 +339,10 @@ pub fn App.strike(edit self) {
     return
   }
 
+  closed = @withdraw()
   @words.strike(word)
   @notice = :struck(word)
-  @follow_list(@picker?.choice else 0)
+  @follow_list(closed, closed?.choice else 0)
 }
 
 fn App.word_to_strike(self) -> Text? {
@@ -319,20 +353,20 @@ fn App.word_to_strike(self) -> Text? {
 pub fn App.restore(edit self) {
   claim @rewrite == old @rewrite
 
-  word = @words.restore() else {
+  if @words.struck.is_empty() {
     @notice = :nothing_to_restore
     return
   }
 
-  @notice = :restored(word)
-  @follow_list(0)
+  closed = @withdraw()
+  @notice = :restored(@words.restore() else panic("a word is struck"))
+  @follow_list(closed, 0)
 }
 
-// Starts afresh from her list as it is now. An open picker keeps what she typed, and chooses `row`.
-fn App.follow_list(edit self, row: Size) {
-  typed = @picker.map(open => copy open.typed)
+// Starts afresh from her list as it is now. A picker opens again as she typed it, at `row`.
+fn App.follow_list(edit self, closed: Picker?, row: Size) {
   @suggest()
-  if typed is some(chars) { @open_picker_if_possible(chars, row) }
+  if closed is some(earlier) { @open_picker_if_possible(earlier.typed, row) }
 }
 
 // Returns the passage that the keys edit.

@@ -2,7 +2,7 @@
 import ./balance { Balance }
 import ./draft { Draft, Span, keeps_all_but }
 import ./letters { letters_in }
-import ./lexicon { Lexicon, Word, covers, mask_of, spelling }
+import ./lexicon { Lexicon, Word, covers, is_listed, mask_of, spelling }
 import ./suggestion {
   Edit, Effect, Suggestion, follows_apostrophe, is_sound, per_kind, propose, without_quotes,
   written_in,
@@ -12,6 +12,8 @@ import ./supply { Supply }
 // Between words, every word that fits is a completion. Inside a word or on a locked one, none is.
 pub fn completions(original: [Char], current: Draft, words: Lexicon) -> List<Suggestion> {
   claim every offer in result { is_sound(offer, original, current) }
+
+  claim every offer in result { offer.kind is :completion and is_listed(offer.label, words) }
 
   // A completion changes nothing but the word at the cursor.
   claim every offer in result {

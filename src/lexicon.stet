@@ -32,6 +32,10 @@ pub fn Lexicon.parse(text: Str) -> Lexicon {
   Lexicon { words }
 }
 
+pub spec fn is_listed(text: Str, words: Lexicon) -> Bool {
+  any word in words.words { word.text == text }
+}
+
 pub fn Lexicon.without(self, struck: [Text]) -> Lexicon {
   Lexicon { words: @words.filter(word => not struck.has(word.text)) }
 }

@@ -1,8 +1,8 @@
 // The picker's rows, what she has typed to narrow them, and which one is chosen.
 import ./draft { Draft }
 import ./endings { closing_edit }
-import ./letters { is_mark, letters_in }
-import ./lexicon { Lexicon, spelling }
+import ./letters { Letter, is_mark, letters_in, occurrences }
+import ./lexicon { Lexicon, is_listed, spelling }
 import ./phrases { Phrase }
 import ./suggestion { Effect, Suggestion, is_sound, propose }
 import ./supply { Supply }
@@ -15,6 +15,16 @@ pub const max_effort = 200_000_000
 // A word, and a way to finish after it.
 pub data Row { word: Text, rest: List<Text> }
 
+pub fn Row.chars(self) -> List<Char> { (@word + @rest.join("")).char_list() }
+
+pub spec fn uses_up(row: Row, left: Supply) -> Bool {
+  every letter: Letter { occurrences(row.chars(), letter) == left.remaining(letter) }
+}
+
+pub spec fn is_made_from(row: Row, words: Lexicon) -> Bool {
+  is_listed(row.word, words) and every word in row.rest { is_listed(word, words) }
+}
+
 pub fn Row.effect(self) -> Effect {
   if @rest.is_empty() { :finishes } else { :neutral }
 }
@@ -26,8 +36,8 @@ pub fn Row.offer(self, original: [Char], current: Draft) -> Suggestion {
 
 // The state is copied at each key, so its large parts are frozen.
 pub type Picker {
-  left: Supply,
-  words: Frozen<Lexicon>,
+  pub readonly left: Supply,
+  pub readonly words: Frozen<Lexicon>,
   effort: Int,
   ways: Frozen<Ways>,
   // There's nothing more to find about the words whose spelling begins with this.
@@ -37,6 +47,7 @@ pub type Picker {
   // This is 0 if there are no rows.
   pub readonly choice: Size = 0,
 }
+  claim every row in @rows { uses_up(row, @left) and is_made_from(row, @words) }
 
 // Each of `promised` that's still an ending has its words listed, whatever the search finds.
 pub fn Picker.new(
@@ -101,20 +112,30 @@ fn Picker.list_rows(edit self) {
     @ways = Frozen.of(ways)
   }
 
-  var ranked = List<(Bool, Size, Size, Row)>()
+  var ranked = List<(Bool, Size, Size, Phrase)>()
   for position, ending in @ways.endings {
     spelled = spelling(@words.words[position].text.char_list())
     if spelled.first_items(prefix.size) != prefix { continue }
-    ranked.push((spelled != prefix, ending.size, position, row_of(position, ending, @words)))
+    ranked.push((spelled != prefix, ending.size, position, ending))
   }
 
   ranked.sort_by(entry => (entry.0, entry.1, entry.2))
-  @rows = Frozen.of(ranked.map(entry => entry.3))
+  @rows = Frozen.of(
+    ranked.map(((_, _, position, ending)) => checked_row(position, ending, @words, @left))
+  )
   @choice = 0
 }
 
-fn row_of(position: Size, ending: Phrase, words: Lexicon) -> Row {
+// A row that doesn't use up her letters is a bug in the search.
+fn checked_row(position: Size, ending: Phrase, words: Lexicon, left: Supply) -> Row {
+  claim uses_up(result, left) and is_made_from(result, words)
+
   var rest = ending.map(at => words.words[at].text)
   _ = rest.remove(ending.find(position) else panic("a word is in its own ending"))
-  Row { word: words.words[position].text, rest }
+  row = Row { word: words.words[position].text, rest }
+
+  var after = left
+  after.spend(row.chars())
+  if not after.is_used_up() { panic("a row of the picker is a dead end") }
+  row
 }

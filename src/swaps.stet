@@ -30,7 +30,7 @@ pub fn swaps(
   words: Lexicon,
   budget: Budget = Budget {},
 ) -> Results {
-  claim every offer in result.offers { is_sound(offer, original, current) }
+  claim every offer in result.offers { offer.kind is :swap and is_sound(offer, original, current) }
 
   left = Supply.of(original, current.chars())
   if not is_near_end(left) { return Results {} }
@@ -177,7 +177,7 @@ fn easiest(words: Lexicon, usable: [Size], freed: Supply) -> (Size, Trouble)? {
 }
 
 fn offer_of(plan: Plan, original: [Char], current: Draft, words: Lexicon) -> Suggestion {
-  claim is_sound(result, original, current)
+  claim result.kind is :swap and is_sound(result, original, current)
 
   old_word = current.chars_in(plan.span)
   new_word = swapped_in(current, plan.span, words.words[plan.replacement].text)
