@@ -50,7 +50,8 @@
 - After typing, erasing, taking, undo, redo or restoring, the first row is chosen. After a strike, the choice keeps its row number, or goes to the last. A Backspace or Ctrl-R that has nothing to do leaves it alone.
 - If the picker's search gives up, typing searches again among the matching words, the exact match first, and keeps what was found. Its limit is on work and not on time, so keys typed ahead give the same result as keys typed slowly.
 - The rest of a row that she took is listed whenever just those letters are left, even after an undo or closing the picker, unless she has struck one of its words.
-- A strike takes one entry out of her list, so its anagrams stay, and so does an entry with other accents. It isn't an undo step, isn't saved, and outlasts correcting the original. She can still type the word.
+- A strike takes one entry out of her list, so its anagrams stay, and so does an entry with other accents or apostrophes. It isn't an undo step, isn't saved, and outlasts correcting the original. She can still type the word.
 - Ctrl-R works on either screen, and restores the latest word that's still struck to its old place. Outside the picker, that ends any preview. Ctrl-X on a previewed ending or swap only gives a notice.
 - A short terminal leaves out the counts of each letter, then the headings, the gauges, the suggestions, the keys and the original. A notice takes the place of the keys. A narrow one shortens the gauges' bars before their warnings.
+- The picker's rows are shown a page at a time, and a page is what PgUp and PgDn move by. Its heading stays on a terminal that has no room for the others, or for its rows. If the warning that it gave up doesn't fit, the count says "or more".
 - If the counts need more than two bands, the used-up letters are left out first and the overdrawn ones last. An overdraft that's too long to list in its row begins with its total.
