@@ -807,3 +807,8 @@ test "keys typed ahead give what keys typed slowly do, even if the picker's sear
   _ = hasty.press("")
   expect hasty.pause().text() == slow.pause().text()
 }
+
+test "a Ctrl-F that's refused leaves a preview as it was" {
+  var player = Player.new("Dormitory", list: short_list)
+  expect previewed(player.press("z di\t{pick}")).trim() == "dirty"
+}
