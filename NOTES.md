@@ -1,7 +1,7 @@
 # Notes
 
 ## Open questions
-- Keys typed ahead are meant to act as if typed slowly, but a terminal sends Esc and a quick next key just as it sends Alt and that key. In the picker they're taken as two keys, so Alt-D closes it and types a d. The exceptions are Alt-B, Alt-F, Alt-Backspace, Alt-Left and Alt-Right, which keep their meanings, and O and [, which begin other keys' codes. Should the picker give up those Alt keys too?
+None.
 
 ## Rules that must always hold
 1. For every letter, the number I've used plus the number remaining is the number in the original. If I use too many, I'm shown the overdraft.
@@ -17,6 +17,8 @@
 11. A swap's case never changes which letters it spends.
 12. The picker never leads me into a dead end. Each row uses up my letters exactly, and once I take its word, the rest of that row's words are listed, even if the search gives up.
 13. A word that I've struck is never suggested until I restore it.
+14. Taking a completion gives just the passage that I previewed, and one undo takes back both the word and any n that it added to the article.
+15. A completion changes nothing but the word at my cursor and the article just before it.
 
 ## Other rules
 - The rescue file is all that's saved. Locks and the original aren't. It holds just what quitting would have printed, and the program may write nowhere but its own folder.
@@ -34,6 +36,9 @@
 - A j, q, x or z has 4 points of awkwardness, a k or v has 2, and a b, f, g, p or w has 1. The remainder is heavy over 25 points in 100 letters, and clogged over 45.
 - Those limits apply to the exact shares. The vowels' figure is rounded away from 50%, so that it agrees with its warning: 55.6% reads "too many, 56%".
 - Completions are ranked by how easy a remainder they leave. No remainder is the easiest, and ties go to the earlier word in the list. Between words, any word that fits is a completion.
+- A completion that begins with a, e, i or o, ignoring case and accents, turns the article just before it into "an". The article is the whole word "a", or an "A" that begins a sentence, with any quotes before it and only spaces and line breaks after it. A word such as 'em begins with its apostrophe. Nothing but a completion adjusts an article, and an "an" never becomes "a".
+- The article stays "a" if it's locked (rule 4), or if no n would be left once the completion has its own letters (rule 5). The completion is still offered.
+- The article's n is always in lower case, and is previewed as new text. It counts toward the completion's rank and mark, but the list shows the word alone, and Ctrl-X strikes that.
 - A word list's entries that aren't one word, such as "well-read", are left out. Of two that differ only in case, the lower-case one is kept.
 - A suggestion gets a space before it if it needs one, and a capital if it begins a sentence. A word that's completed or swapped keeps its case. An apostrophe that's already there serves for the first one of a word such as 'twas.
 - The exception is a swap of I, I'm, I'd, I'll or I've, with any apostrophe. The new word is spelled as in the list, with a capital added only if it begins a sentence.
@@ -48,6 +53,7 @@
 - What she types in the picker ignores case and accents, but an apostrophe has to match, as in a completion. Words that are spelled just so come first. Backspace erases a letter along with its marks.
 - The picker's word goes in as an ending does, as one undo step. Taking it, undo and redo clear what she typed, and striking and restoring don't. The picker stays open after them if Ctrl-F could open it there.
 - After typing, erasing, taking, undo, redo or restoring, the first row is chosen. After a strike, the choice keeps its row number, or goes to the last. A Backspace or Ctrl-R that has nothing to do leaves it alone.
+- A terminal sends Esc and a quick next key just as it sends Alt and that key. In the picker they're taken as two keys, so Alt-D closes it and types a d. The exceptions are Alt-B, Alt-F, Alt-Backspace, Alt-Left and Alt-Right, which keep their meanings, and O and [, which begin other keys' codes.
 - If the picker's search gives up, typing searches again among the matching words, the exact match first, and keeps what was found. Its limit is on work and not on time, so keys typed ahead give the same result as keys typed slowly.
 - The rest of a row that she took is listed whenever just those letters are left, even after an undo or closing the picker, unless she has struck one of its words.
 - A strike takes one entry out of her list, so its anagrams stay, and so does an entry with other accents or apostrophes. It isn't an undo step, isn't saved, and outlasts correcting the original. She can still type the word.
