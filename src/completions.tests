@@ -134,3 +134,63 @@ test "a completion of I keeps its capital" {
     completions(clean("so {word}"), draft_of("so {typed}"), Lexicon.parse(word.lower_ascii()))
   expect offers.map(offer => marked(offer.outcome)) == ["so {word} "]
 }
+
+const orchard = "Nine plain apples and one useful orange"
+
+test "the article is a whole a, or an A that begins a sentence, with only spaces after it" {
+  (written, expected) = each(
+    ("A or", "An orange "),
+    ("Fine. A or", "Fine. An orange "),
+    ("Find 'a or", "Find 'an orange "),
+    ("Fine! “A OR", "Fine! “An ORANGE "),
+    ("'A or", "'An orange "),
+    ("Find (a or", "Find (an orange "),
+    ("Find a\nap", "Find an\napple "),
+    ("Find a  \n\n ap", "Find an  \n\n apple "),
+    ("a a ap", "a an apple "),
+    ("Plan A or", "Plan A orange "),
+    ("Plan\n'A or", "Plan\n'A orange "),
+    ("an ap", "an apple "),
+    ("a, ap", "a, apple "),
+    ("a 'ap", "a 'apple "),
+    ("'a' ap", "'a' apple "),
+    ("sofa ap", "sofa apple "),
+    ("l'a ap", "l'a apple "),
+    ("à ap", "à apple "),
+    ("a\u{332} ap", "a\u{332} apple "),
+  )
+  expect outcomes(orchard, written, "apple pear useful orange") == [expected]
+}
+
+test "only a word that's spelled with a, e, i or o first turns a into an" {
+  (word, article) = each(
+    (each("apple", "élan", "idea", "one", "Oslo", "Île"), "an"),
+    (each("useful", "umbrella", "hour", "pear", "'em", "øl"), "a"),
+  )
+  expect outcomes("Find an {word}", "Find a ", word) == ["Find {article} {word} "]
+}
+
+test "a locked article stays, and one beside other locks doesn't" {
+  expect outcomes(orchard, "Find [a] ap", "apple") == ["Find [a] apple "]
+  expect outcomes(orchard, "Find ['a] ap", "apple") == ["Find ['a] apple "]
+  expect outcomes(orchard, "[Find] a ap", "apple") == ["[Find] an apple "]
+}
+
+test "the article stays if there's no n left for it, and the word is still offered" {
+  (original, written, expected) = each(
+    ("a apple", "a ap", "a apple "),
+    ("an apple", "nn a ap", "nn a apple "),
+    ("a one", each("a ", "a o", "a on"), "a one "),
+    ("an one", each("a ", "a o", "a on"), "an one "),
+  )
+  expect outcomes(original, written, expected.words().last() else "") == [expected]
+}
+
+test "the article's n counts toward a completion's rank and mark" {
+  ranked = offers("an oak", "a o", "ok oak").map(offer => (offer.label, offer.effect))
+  expect ranked[0] == ("oak", Effect.finishes)
+
+  // Both words leave "tonals", which is short of vowels until its n is spent too.
+  expect outcomes("a tea tonals", "a ", "tea eat") == ["an eat ", "a tea "]
+  expect outcomes("a tea tonals", "[a] ", "tea eat") == ["[a] tea ", "[a] eat "]
+}

@@ -1,7 +1,7 @@
 // A change that's offered to the writer. The searches propose changes, and `propose` holds each one
 // to the rules, so the searches are free to be clever.
 import unicode
-import ./draft { Draft, Span, has_same_locks, keeps_all_but }
+import ./draft { Cell, Draft, Span, has_same_locks, keeps_all_but }
 import ./letters { Letter, is_apostrophe, letter_of, occurrences, text_of }
 import ./supply { Supply }
 
@@ -25,6 +25,10 @@ pub data Suggestion {
 }
 
 pub data Edit { span: Span, text: List<Char> }
+
+spec fn edited(cells: [Cell], change: Edit) -> [Cell] {
+  cells[..change.span.start] + change.text.map(char => Cell { char }) + cells[change.span.end..]
+}
 
 pub spec fn is_anagram(original: [Char], text: [Char]) -> Bool {
   every letter: Letter { occurrences(text, letter) == occurrences(original, letter) }
@@ -58,6 +62,9 @@ pub fn propose(
 ) -> Suggestion {
   claim is_sound(result, original, current)
   claim if edits is [change] { keeps_all_but(result.outcome, current, change.span) }
+  claim if edits is [first, second] {
+    result.outcome.cells == edited(edited(current.cells, first), second)
+  }
 
   must_finish = kind is :ending or effect is :finishes
   outcome = checked_outcome(original, current, edits, must_finish) catch breach {
@@ -75,9 +82,13 @@ fn checked_outcome(original: [Char], current: Draft, edits: [Edit], must_finish:
   for done, change in edits {
     invariant has_same_locks(outcome, current)
 
-    // These are for the claim about a single edit, which starts from the draft as it is.
+    // These are for the claims about one or two edits, which start from the draft as it is.
     invariant if done == 0 { outcome == current }
     invariant if done == 1 { keeps_all_but(outcome, current, edits[0].span) }
+    invariant if done == 1 { outcome.cells == edited(current.cells, edits[0]) }
+    invariant if done == 2 {
+      outcome.cells == edited(edited(current.cells, edits[0]), edits[1])
+    }
 
     if not outcome.replace(change.span, change.text) { fail Breach.changes_a_lock }
   }
@@ -95,6 +106,7 @@ fn checked_outcome(original: [Char], current: Draft, edits: [Edit], must_finish:
 // Returns a word's span without the single quotes around it, which a suggestion leaves in place.
 pub fn without_quotes(current: Draft, word: Span) -> Span {
   claim word.start <= result.start and result.end <= word.end
+  claim every at in word.start..result.start { letter_of(current.cells[at].char) is none }
 
   var start = word.start, end = word.end
   while start < end and letter_of(current.cells[start].char) is none { start += 1 }
@@ -156,10 +168,13 @@ fn written_at(current: Draft, position: Size, words: Str) -> List<Char> {
 fn cased_at(current: Draft, position: Size, words: Str) -> List<Char> {
   claim is_anagram(words.char_list(), result)
 
+  if begins_sentence(current, position) { capitalized(words) } else { words.char_list() }
+}
+
+pub fn begins_sentence(current: Draft, position: Size) -> Bool {
   earlier = current.chars_in(Span { start: 0, end: position })
   last_shown = earlier.last_where(char => char is not ' ' | '\n' and not is_quote(char))
-  begins_sentence = last_shown is none | some('.' | '!' | '?')
-  if begins_sentence { capitalized(words) } else { words.char_list() }
+  last_shown is none | some('.' | '!' | '?')
 }
 
 fn is_quote(char: Char) -> Bool { char is '"' | '“' | '”' | '‘' or is_apostrophe(char) }
