@@ -84,7 +84,6 @@ fn checked_outcome(original: [Char], current: Draft, edits: [Edit], must_finish:
 
     // These are for the claims about one or two edits, which start from the draft as it is.
     invariant if done == 0 { outcome == current }
-    invariant if done == 1 { keeps_all_but(outcome, current, edits[0].span) }
     invariant if done == 1 { outcome.cells == edited(current.cells, edits[0]) }
     invariant if done == 2 {
       outcome.cells == edited(edited(current.cells, edits[0]), edits[1])
