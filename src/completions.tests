@@ -96,22 +96,27 @@ type Prefix = List<SmallLetter> where it.size <= 1
 
 fn strain_of(letters: [Char]) -> Int { Balance.of(letters).strain() }
 
-test "the completions are the best five of a plain search, each with the right mark" (
-  source: Letters,
-  earlier: SmallWord,
-  prefix: Prefix,
-  list: List<SmallWord>,
-) {
-  (original, typed, words) = (spelled(source), spelled(prefix), lexicon_of(list))
-  pool = surplus(original, spelled(earlier))
-  is_overdrawn = not surplus(spelled(earlier), original).is_empty()
+// Returns the best five words, each with its mark and whether it adds an n to an article.
+// `others` is the letters of her passage, apart from those that she has typed of this word.
+fn plain_completions(
+  original: [Char],
+  others: [Char],
+  typed: [Char],
+  words: Lexicon,
+  follows_article: Bool,
+) -> List<(Text, Effect, Bool)> {
+  pool = surplus(original, others)
+  is_overdrawn = not surplus(others, original).is_empty()
   strain_now = strain_of(surplus(pool, typed))
 
-  var expected = List<(Int, Text, Effect)>()
+  var expected = List<(Int, (Text, Effect, Bool))>()
   for word in words.words {
     letters = word.text.char_list()
     if letters.size == typed.size or letters.first_items(typed.size) != typed { continue }
-    rest = without(pool, letters) else continue
+    var rest = without(pool, letters) else continue
+    has_n = follows_article and letters[0] is 'a' | 'e' | 'i' | 'o' and rest.has('n')
+    if has_n { rest = surplus(rest, ['n']) }
+
     strain = strain_of(rest)
     effect: Effect = match (strain - strain_now).sign() {
       _ if rest.is_empty() and not is_overdrawn => :finishes
@@ -120,12 +125,61 @@ test "the completions are the best five of a plain search, each with the right m
       else => :strains
     }
 
-    expected.push((if rest.is_empty() { -1 } else { strain }, word.text, effect))
+    expected.push((if rest.is_empty() { -1 } else { strain }, (word.text, effect, has_n)))
   }
 
-  best = expected.sorted_by(entry => entry.0).first_items(5).map(entry => (entry.1, entry.2))
+  expected.sorted_by(entry => entry.0).first_items(5).map(entry => entry.1)
+}
+
+test "the completions are the best five of a plain search, each with the right mark" (
+  source: Letters,
+  earlier: SmallWord,
+  prefix: Prefix,
+  list: List<SmallWord>,
+) {
+  (original, typed, words) = (spelled(source), spelled(prefix), lexicon_of(list))
+  best = plain_completions(original, spelled(earlier), typed, words, spelled(earlier) == ['a'])
   found = completions(original, Draft.new(spelled(earlier) + [' '] + typed), words)
-  expect found.map(offer => (offer.label, offer.effect)) == best
+  expect found.map(offer => (offer.label, offer.effect)) == best.map(entry => (entry.0, entry.1))
+}
+
+// What she has written before the word, and what that becomes if its article can take an n.
+table Opening | written: Str | with_n: Str {
+  small       | "a "         | "an "
+  capital     | "No. A\n"    | "No. An\n"
+  quoted      | "[to] 'a  "  | "[to] 'an  "
+  locked      | "[a] "       | "[a] "
+  initial     | "to A "      | "to A "
+  part_of_one | "na "        | "na "
+}
+
+// These letters often make the word and the article compete for the last n.
+fn spelled_with_n(word: [SmallLetter]) -> List<Char> {
+  word.map(letter => "nout".char_list()[letter])
+}
+
+test "after an article, the completions and their passages are those of a plain search" (
+  source: Letters,
+  opening: Opening,
+  prefix: Prefix,
+  list: List<SmallWord>,
+  may_overdraw: Bool,
+) {
+  others = letters_in(clean("{opening.written}a"))
+  original = spelled_with_n(source) + if may_overdraw { [] } else { others }
+  typed = spelled_with_n(prefix)
+  words = Lexicon.parse(list.map(word => text_of(spelled_with_n(word))).join(" "))
+  var current = draft_of("{opening.written}{text_of(typed)}, [a]")
+  current.move_to(current.cursor - 3)
+
+  best = plain_completions(original, others, typed, words, opening.with_n != opening.written)
+  found = completions(original, current, words)
+  expect found.map(offer => (offer.label, offer.effect)) == best.map(entry => (entry.0, entry.1))
+  for at, (word, _, has_n) in best {
+    outcome = found[at].outcome
+    expect marked(outcome) == "{if has_n { opening.with_n } else { opening.written }}{word}, [a]"
+    expect outcome.cursor == outcome.cells.size - 3
+  }
 }
 
 test "a completion of I keeps its capital" {
@@ -189,6 +243,9 @@ test "the article stays if there's no n left for it, and the word is still offer
 test "the article's n counts toward a completion's rank and mark" {
   ranked = offers("an oak", "a o", "ok oak").map(offer => (offer.label, offer.effect))
   expect ranked[0] == ("oak", Effect.finishes)
+
+  // The earlier word leaves "ators", and no letters have less strain than those.
+  expect outcomes("an orators", "a o", "or orators") == ["an orators ", "an or "]
 
   // Both words leave "tonals", which is short of vowels until its n is spent too.
   expect outcomes("a tea tonals", "a ", "tea eat") == ["an eat ", "a tea "]
