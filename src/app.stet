@@ -1,7 +1,7 @@
 // The program's state, and what the user can do to it. This module knows nothing about the screen.
 import ./completions { completions }
 import ./draft { Draft, has_same_locks }
-import ./editor { Command, Editor, Refusal, keeps_writing }
+import ./editor { Command, Editor, Refusal, is_one_step_on, keeps_writing }
 import ./endings { endings, is_near_end }
 import ./letters { Letter, letters_in, occurrences }
 import ./lexicon { Lexicon }
@@ -226,6 +226,7 @@ pub fn App.choose_nothing(edit self) {
 pub fn App.accept(edit self) {
   claim @original.draft == old @original.draft
   claim @rewrite.draft == (old self).shown_draft()
+  claim @rewrite.draft.cells == old @rewrite.draft.cells or is_one_step_on(@rewrite, old @rewrite)
   claim has_same_locks(@rewrite.draft, old @rewrite.draft)
   claim adds_no_overdraft(
     @original.draft.chars(),

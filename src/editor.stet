@@ -24,7 +24,7 @@ pub type Editor {
   claim if @is_mid_word { not @past.is_empty() and @future.is_empty() }
 
 // Returns whether `after` has gone on from `before` by one step, which undo would take back.
-spec fn is_one_step_on(after: Editor, before: Editor) -> Bool {
+pub spec fn is_one_step_on(after: Editor, before: Editor) -> Bool {
   after.past == before.past + [Frozen.of(before.draft)]
 }
 
