@@ -58,8 +58,14 @@ def pick_an_ending(keyboard):
     read_until(keyboard, "A perfect anagram", "picked ending")
 
 
-def finish(word_count):
-    """Pastes all but the last 22 letters of a passage, ends it in two ways, and checks the result."""
+def complete_after_an_article(keyboard):
+    os.write(keyboard, b"a o\t")
+    read_until(keyboard, "preview", "completion")
+    os.write(keyboard, b"\r")
+
+
+def play(word_count, steps):
+    """Pastes all but the last 22 letters of a passage, takes the steps, and returns what they added."""
     print(f"a passage of {word_count} words")
     written = " ".join(make_words(word_count))
     original = f"{written} {LAST_LETTERS}"
@@ -77,15 +83,19 @@ def finish(word_count):
             keys.write(f"\x1b[200~{written} \x1b[201~")
         read_until(keyboard, "Searching", "paste")
         read_until(keyboard, "→", "search")
-        take_an_ending(keyboard)
-        pick_an_ending(keyboard)
+        for step in steps:
+            step(keyboard)
         os.write(keyboard, b"\x11")
         printed = read_until(keyboard, None, "quit").decode()
         assert program.wait() == 0
     finally:
         program.kill()
 
-    assert letters(printed[printed.index(written):]) == letters(original)
+    return printed[printed.index(written) + len(written):]
+
+
+def finish(word_count):
+    assert letters(play(word_count, [take_an_ending, pick_an_ending])) == letters(LAST_LETTERS)
 
 
 def use_words(words):
@@ -108,3 +118,7 @@ alphabets = [ENGLISH, LAST_LETTERS, "a", "z", "αβγρ"]
 huge = ["".join(random.choices(alphabet, k=2_000_000)) for alphabet in alphabets]
 use_words(huge + make_words(20_000))
 finish(100)
+
+# After an article, each word that begins with a vowel has its n's counted.
+use_words(huge + make_words(400_000))
+assert play(7_200, [complete_after_an_article]).startswith(" an o")
