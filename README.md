@@ -4,6 +4,8 @@ A toy editor for rewriting a paragraph with exactly the same letters, in a full-
 
 Paste a passage, press Enter, and start writing. Used letters fade from the original, and any that you overdraw turn red. Two gauges warn when what's left is short of vowels or heavy with awkward consonants. Completions marked ▲ improve that balance, and those marked ▽ worsen it. In the last 24 letters, the toy searches for endings, and for single earlier words that you could swap. A ★ finishes the anagram.
 
+A completion that begins with a, e, i or o turns the article "a" just before it into "an", so "a id" becomes "an idea". Spelling alone decides: "a umbrella" and "a hour" stay, and "a one" becomes "an one". The "a" also stays if you've locked it, or have no n left for it.
+
 To build an ending yourself, press Ctrl-F in those last 24 letters. The picker lists every word that's part of some ending, each with a way to finish after it in the fewest words. Take one, and it lists the words that can come next. With a very large list the search may give up, and the heading says so. Type a word to ask about it. Ctrl-X strikes out a word that you don't want suggested, until you restore it or quit.
 
 Accents and other marks are free, since a passage doesn't say which language's alphabet it means. So й spends an и, ñ spends an n, and a Hindi vowel sign spends nothing.
@@ -38,7 +40,8 @@ The proofs cover calls that return. They stop at the values that the screen is d
 - For every letter, the number used plus the number remaining is the original's count, with an overdraft as a negative remainder. That holds for a preview too. The lists of spare and overdrawn letters have just that many copies of each. Outside a preview, the letters count as used up just when the two passages have the same ones.
 - The copies of a letter that are picked to fade are the first ones, and as many stay unfaded as you have left. Those picked as overdrawn are the ones past the original's count. Which passages the screen asks about is only tested.
 - A lock covers one whole word, and can be set just on a word that has a letter. Typing and erasing leave the locked words as they were, with nothing joined to them. So does taking a suggestion or a word from the picker, which gives exactly the passage that was previewed.
-- Previewing, searching, narrowing the picker, striking, restoring and correcting the original leave your passage and its locks alone. A completion changes only the word at the cursor, and an ending only adds to the end. That a swap changes just one word is only tested.
+- Previewing, searching, narrowing the picker, striking, restoring and correcting the original leave your passage and its locks alone. An ending only adds to the end. That a swap changes just one word is only tested.
+- A completion changes only the word at the cursor, except that it may add one n to a lone "a" or "A" that has just spaces and line breaks between it and that word. When it adds the n is only tested. Taking a suggestion that changes your passage is one undo step.
 - The list that the searches use is yours without the struck words, in its old order, and restoring brings back the latest. No struck word is a completion, or is in any row of the picker. That endings and swaps have none is only tested, as is which word Ctrl-X strikes.
 - Whatever case a swap gives its new word, that word has the same letters as it does in the list. Which case it gets is only tested.
 - After any one action, each passage is as it was, has one more character, or is one undo or redo from what it was. Undo goes back a step whenever there is one, and no earlier step is dropped. Only a new step drops what you could redo. How typing is grouped into steps is only tested.
@@ -56,7 +59,7 @@ An ending, or anything else that's marked as finishing, uses up the remainder ex
 - That once you take a row's word, the rest of that row's words are listed, even if the search gives up, and that the word goes at the end.
 - That keys typed ahead in the picker act as they do when typed slowly. NOTES.md has the exceptions, which are a few keys right behind an Esc.
 - Which characters outside ASCII count as which letters, or as parts of a word, and that each letter can be seen to fade.
-- The spaces and capitals that a suggestion comes with.
+- The spaces and capitals that a suggestion comes with, which completions turn "a" into "an", and that nothing else does.
 - The keys, and everything that's drawn, including the ★. Generated keys check that the fading, the counts and the overdraft agree on the screen, and that your writing and overdraft stay in view from 20 columns by 2 rows.
 - That a closed window, a failed keyboard and each signal that can be caught interrupt the editor, and that Ctrl-Q and Ctrl-C don't count as that. Besides SIGHUP, SIGINT, SIGQUIT and SIGTERM, signals are caught only on Linux.
 - The rescue files' names, their privacy and their notice. Rescues are tried with eight windows closing together, a terminal that has stalled, slow searches that were typed ahead, and a disk that's full, failing or hung.
