@@ -35,23 +35,30 @@ Your passage is printed when you quit, and isn't saved. If the editor ends any o
 | Ctrl-Q, Ctrl-C | Quit |
 
 ## What's proved
-The proofs cover calls that return. They stop at the values that the screen is drawn from.
+The proofs are about what the editor works out, and don't rule out a crash. Which key does what, and what's drawn on the screen, are only tested. So is that a suggestion writes the very word that its row shows.
 
-- For every letter, the number used plus the number remaining is the original's count, with an overdraft as a negative remainder. That holds for a preview too. The lists of spare and overdrawn letters have just that many copies of each. Outside a preview, the letters count as used up just when the two passages have the same ones.
-- The copies of a letter that are picked to fade are the first ones, and as many stay unfaded as you have left. Those picked as overdrawn are the ones past the original's count. Which passages the screen asks about is only tested.
-- A lock covers one whole word, and can be set just on a word that has a letter. Typing and erasing leave the locked words as they were, with nothing joined to them. So does taking a suggestion or a word from the picker, which gives exactly the passage that was previewed.
-- Previewing, searching, narrowing the picker, striking, restoring and correcting the original leave your passage and its locks alone. An ending only adds to the end. That a swap changes just one word is only tested.
-- A completion changes only the word at the cursor, except that it may add one n to a lone "a" or "A" that has just spaces and line breaks between it and that word. When it adds the n is only tested. Taking a suggestion that changes your passage is one undo step.
-- The list that the searches use is yours without the struck words, in its old order, and restoring brings back the latest. No struck word is a completion, or is in any row of the picker. That endings and swaps have none is only tested, as is which word Ctrl-X strikes.
-- Whatever case a swap gives its new word, that word has the same letters as it does in the list. Which case it gets is only tested.
-- After any one action, each passage is as it was, has one more character, or is one undo or redo from what it was. Undo goes back a step whenever there is one, and no earlier step is dropped. Only a new step drops what you could redo. How typing is grouped into steps is only tested.
-- Once the editor has run, your passage is printed as you left it, unless it's blank, even if the terminal reports an error. That doesn't cover a crash or a kill, or that a terminal is still there to show it.
-- If the editor reports that it was interrupted, a rescue is tried with just the text that's printed, unless that's blank, and none is tried otherwise. A rescue that succeeds has saved all of that text under the name that it gives. The only calls that write are the library's for making folders and for saving under a name that's free, so no file is replaced. That the file does get written is only tested.
-- Each gauge's warning changes at exactly the limits in NOTES.md, and the vowels' figure is less than a point from their share. Adding up the letters' weights is only tested.
-- The rows given to the writing screen's parts add up to the terminal's. Your passage gets one if there's one, and the overdraft gets one if there are two. That the parts keep to their rows is only tested.
+- For every letter, the number used plus the number remaining is the original's count, in a preview too. An overdraft is a negative remainder. Outside a preview, you've finished just when the two passages have the same letters.
+- The first copies of a letter fade, and as many stay unfaded as you have left. The copies past the original's count are the overdrawn ones.
+- A lock covers one whole word, and any word that has a letter can be locked. Typing and erasing never change a locked word, or join a letter to it.
+- Taking a suggestion, or a word from the picker, gives exactly the passage that was previewed. Taking a suggestion is one undo step.
+- Previewing, searching, narrowing the picker, striking, restoring and correcting the original leave your passage and its locks alone.
+- An ending only adds to the end of your passage. That a swap changes just one earlier word is only tested.
+- A completion changes only the word at the cursor, and may add one n to an "a" or "A" just before it. That "a" has no other letter joined to it, but it isn't proved to be an article: it may be the end of "U.S.A" or "3a". When the n is added is only tested, as is that the completion begins with what you typed.
+- Striking a word takes just that word out of your list, and restoring puts the latest one back in its place. No struck word is listed as a completion, or in any row of the picker. That endings and swaps have none is only tested.
+- The case that a swap gives its new word never changes which letters it spends. Which case it gets is only tested.
+- Every change to either passage can be undone, and no earlier step is ever dropped. You can redo what you undid until you make a new change. How typing is grouped into steps is only tested.
+- When the editor ends, your passage is printed as you left it, unless it's blank, even if the terminal reports an error. That doesn't cover a kill, or that a terminal is still there to show it.
+- If the editor is interrupted, it tries to rescue that same text, and otherwise it writes no file. A rescue that succeeds has saved all of the text, under the name that it gives. No file is ever replaced. That a rescue does succeed is only tested.
+- Each gauge's warning changes at exactly the limits in NOTES.md, and the vowels' percentage is off by less than a point. Counting the vowels and the awkward letters is only tested.
+- The writing screen sets aside a row for your passage, and one for the overdraft if the terminal has two. The rows of all its parts add up to the terminal's. That each part keeps to its rows is only tested.
 
 ## What's checked on every suggestion
-An ending, or anything else that's marked as finishing, uses up the remainder exactly, and no suggestion adds to an overdraft. The searches aren't proved. Each result is checked before it's offered, and it's proved that nothing that breaks these rules can be on offer, even after either passage changes. Each row of the picker is checked in the same way: its word and its way to finish use up just the letters that you have left.
+The searches aren't proved. Each result is checked against these rules before it's offered, and it's proved that nothing that breaks one can be on offer, even after either passage changes.
+
+- No suggestion, and no word from the picker, changes a locked word or joins a letter to it.
+- None adds to an overdraft.
+- An ending, or anything else that's marked as finishing, uses up your remaining letters exactly.
+- So does each row of the picker, counting its word and its way to finish.
 
 ## What's only tested
 - That the searches find what's there, or say that they gave up, and how suggestions are ranked. On small generated cases, the completions, endings and swaps are each compared with a plain search. They're also run on 400,000 words and a 50,000-letter passage, where they take under a second.
