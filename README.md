@@ -46,9 +46,9 @@ The proofs are about what the editor works out, and don't rule out a crash. Whic
 - A completion changes only the word at the cursor, and may add one n to an "a" or "A" just before it. That "a" has no other letter joined to it, but it isn't proved to be an article: it may be the end of "U.S.A" or "3a". When the n is added is only tested, as is that the completion begins with what you typed.
 - Striking a word takes just that word out of your list, and restoring puts the latest one back in its place. No struck word is listed as a completion, or in any row of the picker. That endings and swaps have none is only tested.
 - The case that a swap gives its new word never changes which letters it spends. Which case it gets is only tested.
-- Every change to either passage can be undone, and no earlier step is ever dropped. You can redo what you undid until you make a new change. How typing is grouped into steps is only tested.
+- Undo brings back whatever you erase or replace in either passage, and no earlier step is ever dropped. You can redo what you undid until you make a new change. How typing is grouped into steps is only tested.
 - When the editor ends, your passage is printed as you left it, unless it's blank, even if the terminal reports an error. That doesn't cover a kill, or that a terminal is still there to show it.
-- If the editor is interrupted, it tries to rescue that same text, and otherwise it writes no file. A rescue that succeeds has saved all of the text, under the name that it gives. No file is ever replaced. That a rescue does succeed is only tested.
+- If the editor is interrupted, it tries to rescue that same text, and it never does otherwise. A rescue that succeeds has saved all of the text, under the name that it gives. No file is ever replaced. That a rescue does succeed is only tested.
 - Each gauge's warning changes at exactly the limits in NOTES.md, and the vowels' percentage is off by less than a point. Counting the vowels and the awkward letters is only tested.
 - The writing screen sets aside a row for your passage, and one for the overdraft if the terminal has two. The rows of all its parts add up to the terminal's. That each part keeps to its rows is only tested.
 
