@@ -24,3 +24,35 @@ I ran the built program on real terminals. I tried the article rule at its edges
 
 ### Seen, but not counted
 Drawing a scrolled original can panic (`Range at src/passages.stet:47`). With a 30-character original at 10 by 7, press PgDn to its end. Then, within a millisecond, resize to 34 by 24, press Ctrl-F, resize to 10 by 21 and type a letter. It happens on some tries, and the editor carries on with nothing lost. Thousands of tries at 20 columns or more never showed it.
+
+## 2027-01-09, second review, at 8694654
+I ran the built program on real terminals, where the first review hadn't looked. I tried swaps and completions in prose with numerals, names and quotes. I tried linked, piped, cut-short and UTF-16 files, odd terminal settings, suspending and resuming, slow pastes, Esc with nearly every key in the picker, and rescues from a preview, the picker and the original's screen. I typed, erased and undid 2,000 words. With the built-in list, I compared the endings and the picker with a search of my own on 400 remainders of 2 to 24 letters, and the finishing swaps on 199 of them. They all agreed, and no search gave up. I saw no lost writing, wrong count, changed lock or panic. The program hasn't changed since the first review.
+
+### Bugs
+All three are small, show in the preview, and can be undone.
+
+**1. A swap rewrites the letters of a numeral as if they were a word.**
+- Input: the original is `Money for death`, with the built-in list. Write `On the 3rd of May.`, and press Tab and Enter.
+- Right answer: a swap of a whole word, such as "the → thee", which is listed second. SPEC.md offers swaps of "single earlier words", and "rd" isn't one. NOTES.md's definition of a word lets it through, but no owner would want it.
+- What it did: the first suggestion is "★ rd → red", which gives `On the 3red of May.` With an o left, `We met in the 1990s.` is offered "★ s → so", which gives `1990so`. This is like the first review's bug 1, but mending the article rule won't mend it.
+
+**2. After one unpaired straight quote, suggestions are spaced wrongly at each later one.**
+- Input: the original is `Dormitory`, and the list is `dirty room`. Write `12" "dirty"`, and press Ctrl-F and Enter.
+- Right answer: `12" "dirty" room`. NOTES.md says that a suggestion gets a space before it if it needs one, and it does get one without the `12"`.
+- What it did: `12" "dirty"room`. An ending and a completion do the same, and after an opening quote there's a stray space, as in `A 12" pan is " acknowledging`. Speech that runs over two paragraphs does it too, since only the last is closed: `"Room.`, a blank line and `"Dirty."` give `"Dirty."Room`. So does a German closing quote, as in `„dirty“room`.
+
+**3. A completion gets the case wrong in a name that has an inner capital.**
+- Input: with the sample passage and the list `O'Brien`, write `Ask O'B`, and press Tab and Enter.
+- Right answer: `Ask O'Brien`, which is how both she and the list spell it. `O'` and `O'Br` do give that.
+- What it did: `Ask O'BRIEN`. And if the list has `mcdonald`, even along with `McDonald`, then `Ask McD` gives `Ask Mcdonald`. That lowers a capital that she typed, though NOTES.md says that a completed word keeps its case.
+
+### For the owner to decide
+- **A lock covers only one part of a hyphenated word.** Write `mother-in-law` with an s left, and press Ctrl-K. Only "law" is locked, and the first swap gives `mother-sin-law`.
+- **Ctrl-C quits at once, and saves nothing.** She may press it to copy text. The passage is printed, but if the window closes along with the program, that's lost. Her locks, strikes and pasted original go in any case.
+- **A paste goes wrong if the terminal doesn't mark it as one.** Only its first line becomes the original, and the rest goes into her passage. If it begins with a tab, the sample passage is put in front of it. Such a paste of 2,000 words into her passage took 100 seconds.
+- **A swap leaves behind an apostrophe that belonged to the old word.** `goin'` becomes `tin'`, and `'Tis` becomes `'This`.
+- **A completion can replace the accents and vowel signs that she typed.** `naï` gives `naive` if the list spells it so, `कि` gives `कमल`, and `が` gives `かっこう`. The last two are different words.
+- **Spaces and capitals follow English rules.** A suggestion gets a space after `¿`, `«` or `„`. A sentence's first word gets a capital even in Georgian, which doesn't use one there, and "eBay" becomes "EBay".
+
+### Seen, but not counted
+If a paste's start arrives and its end never does, even Ctrl-Q and Ctrl-C do nothing. A signal still rescues the passage. Erasing 2,000 words a letter at a time took the program to 625 MB.
