@@ -899,3 +899,38 @@ test "the picker doesn't adjust an article, which would spend a letter of the en
   expect listed(player.press("a {pick}\r")) == "no"
   expect player.written() == "a eel"
 }
+
+// Writes "Zebras run." among twelve lines that are each "hm", with this many of them above it.
+fn player_with_zebras(above: Size, size: (Int, Int)) -> Player {
+  var player = Player.new("zebra run cats" + " hm".repeat(12), size, "zebra cats")
+  _ = player.press("hm\r".repeat(above) + "Zebras run." + "\rhm".repeat(12 - above))
+  player
+}
+
+// Returns all the text on the screen that's marked as new, from top to bottom.
+fn marked_as_new(frame: Frame) -> Text {
+  runs = frame.runs().flat_map(row => row.filter(run => run.style == theme.proposed))
+  runs.map(run => run.text).join("")
+}
+
+test "a swap's preview shows a word that's far above, and then the view follows her cursor" {
+  var player = player_with_zebras(0, each((80, 24), (20, 2)))
+  preview = player.press("\t")
+  expect player.screen.app.chosen()?.label == "Zebras → Zebra, then cats"
+  expect preview.text().lines().has(" Zebra run.") and marked_as_new(preview) == "Zebra"
+
+  back = player.press(escape)
+  expect cursor_row(back) == " hm" and back.cursor?.0 == 3
+  expect not back.text().lines().has(" Zebras run.")
+
+  taken = player.press("\t\r")
+  expect player.written() == "Zebra run." + "\nhm".repeat(12) + " cats"
+  expect cursor_row(taken) == " hm cats"
+}
+
+test "a swap's preview shows its closing phrase too, if both fit" {
+  var player = player_with_zebras(6, (80, 24))
+  preview = player.press("\t")
+  expect section(preview, "Your passage").size == 8
+  expect preview.text().lines().has(" Zebra run.") and cursor_row(preview) == " hm cats"
+}
