@@ -934,3 +934,56 @@ test "a swap's preview shows its closing phrase too, if both fit" {
   expect section(preview, "Your passage").size == 8
   expect preview.text().lines().has(" Zebra run.") and cursor_row(preview) == " hm cats"
 }
+
+// Stands for the rest of her passage. Each row of it has a #, and it has no word to swap.
+table Filler | text: Str {
+  word       | "### "
+  line       | "#\n"
+  unspaced   | "#####"
+}
+
+type Fillers = List<Filler> where it.size <= 16
+type WordSize = Int where 1 <= it <= 17
+type ClosingSize = Int where 0 <= it <= 7
+type Columns = Int where 20 <= it <= 40
+type Rows = Int where 2 <= it <= 26
+
+// Returns whether each row of her passage that's on the screen has any new text.
+fn rows_with_new_text(frame: Frame) -> List<Bool> {
+  frame.runs().filter_map(row => {
+    is_new = row.any(run => run.style == theme.proposed)
+    if is_new or row.any(run => run.text.has('#')) { is_new } else { none }
+  })
+}
+
+test "on any terminal, a swap shows its whole word, and its closing phrase if that fits too" (
+  above: Fillers,
+  below: Fillers,
+  word: WordSize,
+  closing: ClosingSize,
+  columns: Columns,
+  rows: Rows,
+) {
+  list = "{"a".repeat(word)} {"b".repeat(closing)}"
+  var player = Player.new(list, (columns, 100), list)
+  (before, after) = (above.map(part => part.text).join(""), below.map(part => part.text).join(""))
+  whole = player.press("\x1b[200~{before}z{after}#\x1b[201~\x1b[Z")
+  label = copy (player.screen.app.chosen()?.label else panic("the z can be swapped"))
+  new_word = label.trim_prefix("z → ").cut(',').0
+
+  player.session.resize((columns, rows))
+  frame = player.press("")
+  expect marked_as_new(frame).starts_with(new_word)
+
+  // The tall terminal shows how many rows there are from the word to the closing phrase.
+  all_rows = rows_with_new_text(whole)
+  if all_rows.size - (all_rows.find(true) else 0) <= rows_with_new_text(frame).size {
+    expect marked_as_new(frame) == marked_as_new(whole)
+    player.expect_writing_in(frame)
+  } else {
+    // The end is out of view, and no other row is where her next letter would go.
+    expect frame.cursor is none
+  }
+
+  player.expect_writing_in(player.press(each(escape, "\r")))
+}
