@@ -11,7 +11,7 @@ None.
 5. No suggestion spends a letter that I don't have.
 6. I'm told that I've finished only when the two passages have exactly the same letters.
 7. I don't lose my writing: an edit can be undone, and the passage is printed when the program ends.
-8. I can see where I'm writing, and that I'm overdrawn, on any terminal of at least 20 columns by 2 rows.
+8. I can see where I'm writing, and that I'm overdrawn, on any terminal of at least 20 columns by 2 rows. When I preview a swap, the word that it changes counts as where I'm writing.
 9. If the window closes or the program is told to stop, my passage is in a rescue file, whole, provided that the folder can be written.
 10. A rescue never replaces or changes a file that's already there.
 11. A swap's case never changes which letters it spends.
@@ -47,6 +47,7 @@ None.
 - If more than five endings are found, those that repeat another's longest word are the first to be left out.
 - A search does a bounded amount of work. If it finds nothing, the screen says whether it gave up or tried everything.
 - A swap that lets her finish comes with its closing phrase, and taking it makes both changes. Other swaps are offered if they shrink the overdraft or ease the gauges. Of a repeated word, only the last unlocked copy is tried.
+- A swap's preview shows the passage's end, with any closing phrase, if that fits in view along with the new word. Otherwise the word is near the middle, and the cursor is hidden. A word that's too long for the rows that her passage has is shown from its start. Once she takes the swap or leaves the preview, the view follows her cursor again.
 - Each word is offered its best swap alone, and a new word that doesn't let her finish is offered only in its best place. Neither the new word nor a word of the closing phrase has just the old word's letters, since that would free nothing.
 - If Ctrl-F can't open the picker, it changes nothing, so a preview stays. Being overdrawn is the reason given before any other. On the original's screen it does nothing.
 - The picker lists each word that's part of some ending, and an ending may repeat a word. Rows with fewer words come first, and ties go by the list's order. A row's way to finish is in the list's order too.

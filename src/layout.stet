@@ -6,14 +6,20 @@ import ./letters { end_of_marks, is_mark, text_of }
 
 pub type Layout { text: List<Char>, widths: List<Int>, pub readonly rows: List<Span> }
 
-// Breaks rows after a space where it can. The last column is kept for a space or the cursor.
-pub fn Layout.new(take text: List<Char>, columns: Size) -> Layout {
+// Breaks rows after a space where it can, and breaks before `unbroken` sooner than inside it. The
+// last column is kept for a space or the cursor.
+pub fn Layout.new(take text: List<Char>, columns: Size, unbroken: Span? = none) -> Layout {
   widths = List.filled_by(text.size, at => width_at(text, at))
   var rows = List<Span>(), start = 0, word_start = 0, width = 0
   for at, char in text {
     is_break = char is ' ' | '\n'
     while not is_break and at > start and width + widths[at] >= columns {
-      end = if word_start > start { word_start } else { at }
+      end = match unbroken {
+        _ if word_start > start => word_start
+        some(span) if start < span.start < at < span.end => span.start
+        else => at
+      }
+
       rows.push(Span { start, end })
       start = end
       width = widths[start..at].sum()
@@ -69,4 +75,15 @@ pub fn Layout.position_at(self, column: Int, row: Int) -> Size {
 pub fn Layout.first_row_around(self, position: Size, height: Size) -> Size {
   (_, row) = @place_of(position)
   max(min(row - height / 2, @rows.size - height), 0)
+}
+
+// Returns the first row to show in a window of this height, so that a word is in it. The window
+// reaches the last row too if it can, and otherwise has the word near its middle.
+pub fn Layout.first_row_showing(self, word: Span, height: Size) -> Size {
+  (top, bottom) = (@place_of(word.start).1, @place_of(word.end - 1).1)
+  last_start = max(@rows.size - height, 0)
+  if top >= last_start { return last_start }
+
+  spare = max(height - (bottom + 1 - top), 0)
+  max(top - spare / 2, 0)
 }

@@ -18,13 +18,18 @@ pub fn original(text: [Char], draft: [Char], height: Size, first_row: Size) {
 }
 
 // A passage with a cursor. Its letters that `source` doesn't cover are marked as overdrawn.
-// `proposed` is the parts that a suggestion would add.
-pub fn editable(passage: Draft, source: [Char], proposed: [Span] = []) {
+// `proposed` is the parts that a suggestion would add. The view follows the cursor, unless there's
+// a `swapped` word to show.
+pub fn editable(passage: Draft, source: [Char], proposed: [Span] = [], swapped: Span? = none) {
   text = passage.chars()
   is_overdrawn = unpaired(text, source)
   ui.canvas((edit frame) => {
-    wrapped = Layout.new(text, frame.columns)
-    first_row = wrapped.first_row_around(passage.cursor, frame.rows)
+    wrapped = Layout.new(text, frame.columns, swapped)
+    first_row = match swapped {
+      some(word) => wrapped.first_row_showing(word, frame.rows)
+      none => wrapped.first_row_around(passage.cursor, frame.rows)
+    }
+
     draw(edit frame, text, wrapped, first_row, at => {
       is_locked = passage.cells[at].is_locked()
       if is_overdrawn[at] { return Style { ..theme.overdrawn, underline: is_locked } }
@@ -33,7 +38,7 @@ pub fn editable(passage: Draft, source: [Char], proposed: [Span] = []) {
     })
 
     (column, row) = wrapped.place_of(passage.cursor)
-    frame.cursor = (column, row - first_row)
+    if row - first_row < frame.rows { frame.cursor = (column, row - first_row) }
   })
 }
 

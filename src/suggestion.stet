@@ -24,6 +24,11 @@ pub data Suggestion {
   added: List<Span>,
 }
 
+// Returns where a swap's new word is in its outcome.
+pub fn Suggestion.swapped_word(self) -> Span? {
+  if @kind is :swap { @added[0] } else { none }
+}
+
 pub data Edit { span: Span, text: List<Char> }
 
 spec fn edited(cells: [Cell], change: Edit) -> [Cell] {

@@ -94,6 +94,7 @@ fn writing_screen(edit screen: Screen, columns: Size, rows: Size) {
     state.shown_draft(),
     state.original.draft.chars(),
     state.chosen()?.added else [],
+    state.chosen()?.swapped_word(),
   )
 
   total = letters_in(state.original.draft.chars()).size

@@ -432,11 +432,19 @@ fn cursor_row(frame: Frame) -> Text? {
   (try frame.runs().get(row)).map(run => run.text).join("")
 }
 
-// The cursor is on the screen, on a row that has the part of her passage that it's in.
+// The cursor is on the screen, on a row that has the part of her passage that it's in. While a swap
+// is previewed, its word counts as where she's writing, and the cursor may be out of view.
 fn Player.expect_writing_in(self, frame: Frame) {
   state = @screen.app
   passage = if state.stage is :pasting { state.original.draft } else { state.shown_draft() }
-  wrapped = Layout.new(passage.chars(), frame.columns - 2)
+  swapped = state.chosen()?.swapped_word()
+  if swapped is some(word) {
+    expect marked_as_new(frame).char_list().first_items(word.end - word.start)
+      == passage.chars_in(word)
+    if frame.cursor is none { return }
+  }
+
+  wrapped = Layout.new(passage.chars(), frame.columns - 2, swapped)
   span = wrapped.rows[wrapped.place_of(passage.cursor).1]
   row = cursor_row(frame) else panic("there's no cursor in {frame.text()}")
   expect letters_in(row.char_list()) == letters_in(passage.chars_in(span))
@@ -979,11 +987,18 @@ test "on any terminal, a swap shows its whole word, and its closing phrase if th
   all_rows = rows_with_new_text(whole)
   if all_rows.size - (all_rows.find(true) else 0) <= rows_with_new_text(frame).size {
     expect marked_as_new(frame) == marked_as_new(whole)
-    player.expect_writing_in(frame)
+    expect cursor_row(frame) == cursor_row(whole)
   } else {
     // The end is out of view, and no other row is where her next letter would go.
     expect frame.cursor is none
   }
 
   player.expect_writing_in(player.press(each(escape, "\r")))
+}
+
+test "a swapped word that's longer than a row is shown whole, or else from its start" {
+  (rows, shown) = each((2, 17), (24, 20))
+  var player = Player.new("a".repeat(20), (20, rows), "a".repeat(20))
+  frame = player.press("#\r".repeat(9) + "z" + "\r#".repeat(9) + "\x1b[Z")
+  expect marked_as_new(frame) == "a".repeat(shown)
 }
