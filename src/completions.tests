@@ -251,3 +251,25 @@ test "the article's n counts toward a completion's rank and mark" {
   expect outcomes("a tea tonals", "a ", "tea eat") == ["an eat ", "a tea "]
   expect outcomes("a tea tonals", "[a] ", "tea eat") == ["[a] tea ", "[a] eat "]
 }
+
+const sample = "It is a truth universally acknowledged, that a single man in possession of "
+  + "a good fortune, must be in want of a wife."
+
+test "the end of a numeral, an abbreviation or a compound isn't an article" {
+  (written, expected) = each(
+    ("U.S.A or", "U.S.A orange "),
+    ("a.k.a or", "a.k.a orange "),
+    ("seat 3a or", "seat 3a orange "),
+    ("vitamin-a or", "vitamin-a orange "),
+    ("Fine.A or", "Fine.A orange "),
+    ("So...a or", "So...an orange "),
+    ("So--a or", "So--an orange "),
+    ("3 a or", "3 an orange "),
+  )
+  expect outcomes(sample, written, "orange") == [expected]
+}
+
+test "a joined word can be completed, and locked" {
+  expect outcomes(sample, "pine-or", "orange") == ["pine-orange "]
+  expect outcomes(sample, "[pine]-or", "orange") == ["[pine]-orange "]
+}

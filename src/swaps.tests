@@ -233,3 +233,14 @@ test "whatever the words, the quotes and the place, a swap's case is right in la
   [offer] = offers(before + listed, before + old_word, listed) else panic("there should be one")
   expect marked(offer.outcome) == before + new_word and offer.label == "{old_word} → {new_word}"
 }
+
+test "a piece of a numeral, an abbreviation or a compound isn't swapped" {
+  expect outcomes("Money for death", "On the 3rd of May.", "red thee") == ["On thee 3rd of May."]
+  expect outcomes("In the so", each("In the 1990s.", "In the 1990's."), "so").is_empty()
+  expect outcomes("USA t", "U.S.A.", "at").is_empty()
+}
+
+test "of a repeated word, the last copy that's neither locked nor joined is tried" {
+  expect outcomes("in mother-in-law s", "in mother-in-law", "sin") == ["sin mother-in-law"]
+  expect outcomes("in in in ins", "in in [in] 2in", "sin") == ["in sin [in] 2in"]
+}
