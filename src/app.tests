@@ -1,7 +1,8 @@
 // Plays generated games, and judges each suggestion from the text alone.
-import ./fixtures { marked }
+import ./fixtures { draft_of, marked }
 import ./letters { clean, text_of }
 import ./picker { Row }
+import ./plain { is_joined_between }
 
 type Piece = Int where 0 <= it < 10
 
@@ -260,4 +261,50 @@ test "a struck word is never on offer, and the rest is as if her list had never 
         == other.rows().map(row => (row.word, row.rest.size))
     }
   }
+}
+
+table Gap | text: Str {
+  space   | " "
+  period  | "."
+  hyphen  | "-"
+  digit   | "3"
+  comma   | ","
+}
+
+type Gaps = List<Gap> where 1 <= it.size <= 2
+type Spelling = Int where 0 <= it < 5
+type Prose = List<(Gaps, Spelling)> where it.size <= 4
+
+const spellings: [Str] = ["a", "z", "at", "'a", "t'"]
+
+// Returns the passage that each suggestion gives, whether it's a completion or of any other kind.
+fn passages_on_offer(written: Str, are_completions: Bool) -> List<Text> {
+  var app = App.new(clean("{written} ant"), Lexicon.parse("at an tan ant za n"))
+  app.rewrite = Editor.new(draft_of(written))
+  app.start_writing()
+  app.run_search()
+  listed = app.suggestions
+  app.open_picker()
+  offers = listed + app.suggestions
+  offers
+    .filter(offer => (offer.kind is :completion) == are_completions)
+    .map(offer => text_of(offer.outcome.chars()))
+}
+
+// No suggestion can change a locked word, so this shows that none changes a joined one.
+test "locking the joined words changes no suggestion, apart from completing one" (prose: Prose) {
+  parts = prose.map(((gaps, word)) => gaps.map(gap => gap.text).join("") + spellings[word])
+  (ending, is_completing) = (each("", " ", " a"), each(false, true))
+  var locked = ""
+  for at, (_, spelling) in prose {
+    word = spellings[spelling]
+    gap = parts[at].trim_suffix(word)
+    after = parts[at + 1..].join("") + ending
+    is_joined = is_joined_between(parts[..at].join("") + gap, after)
+    is_exempt = is_completing and after.is_empty()
+    locked.add(if is_joined and not is_exempt { "{gap}[{word}]" } else { parts[at] })
+  }
+
+  expect passages_on_offer(parts.join("") + ending, is_completing)
+    == passages_on_offer(locked + ending, is_completing)
 }

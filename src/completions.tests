@@ -151,6 +151,8 @@ table Opening | written: Str | with_n: Str {
   locked      | "[a] "       | "[a] "
   initial     | "to A "      | "to A "
   part_of_one | "na "        | "na "
+  joined      | "to-a "      | "to-a "
+  after_dash  | "to--a "     | "to--an "
 }
 
 // These letters often make the word and the article compete for the last n.

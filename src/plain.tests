@@ -38,3 +38,11 @@ pub fn spelled(word: [SmallLetter]) -> List<Char> { word.map(letter => alphabet[
 pub fn lexicon_of(list: [SmallWord]) -> Lexicon {
   Lexicon.parse(list.map(word => text_of(spelled(word))).join(" "))
 }
+
+// Returns whether the word between these two texts is joined. Their only letters are a, t and z,
+// and their only digit is 3.
+pub fn is_joined_between(before: Str, after: Str) -> Bool {
+  ["3", "3.", "3-", "a.", "a-", "t.", "t-", "z.", "z-"].any(joint => {
+    before.ends_with(joint) or after.starts_with(text_of(joint.char_list().reversed()))
+  })
+}

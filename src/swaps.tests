@@ -82,10 +82,12 @@ data WrittenWord { letters: SmallWord, is_locked: Bool }
 type Written = List<WrittenWord> where it.size <= 4
 type Extra = List<SmallLetter> where it.size <= 4
 
-table Gap | text: Str {
-  space   | " "
-  comma   | ", "
-  hyphen  | "-"
+// What comes between each two words, and whether it joins them.
+table Gap | text: Str | joins: Bool {
+  space   | " "       | false
+  comma   | ", "      | false
+  dash    | "--"      | false
+  hyphen  | "-"       | true
 }
 
 fn Game.original(self) -> List<Char> {
@@ -114,8 +116,11 @@ fn trouble_of(original: [Char], used: [Char]) -> (Int, Int) {
   (surplus(used, original).size, Balance.of(surplus(original, used)).strain())
 }
 
-// The plain version, from NOTES.md: tries every word of the list in place of every unlocked word.
+// The plain version, from NOTES.md: tries every word of the list in place of every word that's
+// neither locked nor joined.
 fn Game.every_swap(self) -> List<Swap> {
+  if @gap.joins and @written.size > 1 { return [] }
+
   original = @original()
   words = @written.map(word => spelled(word.letters))
   trouble_now = trouble_of(original, words.flat_map(word => word))
@@ -243,4 +248,18 @@ test "a piece of a numeral, an abbreviation or a compound isn't swapped" {
 test "of a repeated word, the last copy that's neither locked nor joined is tried" {
   expect outcomes("in mother-in-law s", "in mother-in-law", "sin") == ["sin mother-in-law"]
   expect outcomes("in in in ins", "in in [in] 2in", "sin") == ["in sin [in] 2in"]
+}
+
+test "a word is swapped just when nothing joins it on either side, in any script" {
+  (letter, digit) = (each("x", "É", "ж", "x\u{332}", "कि"), each("3", "٣"))
+  joint = each(".", "-", "\u{2010}", "\u{2011}")
+  (neighbor, gap, is_joined) = each(
+    (digit, "", true),
+    (each(letter, digit), joint, true),
+    (each(letter, digit), each(" ", "\n", ",", "/", "—", joint + joint, joint + " "), false),
+    (each("", "$", "❤\u{fe0f}"), joint, false),
+  )
+  (before, after) = each((neighbor + gap, ""), ("", gap + neighbor))
+  found = outcomes("{neighbor} cats", "{before}cat{after}", "cats")
+  expect found.has("{before}cats{after}") == not is_joined
 }
