@@ -19,6 +19,7 @@ None.
 13. A word that I've struck is never suggested until I restore it.
 14. Taking a completion gives just the passage that I previewed, and one undo takes back both the word and any n that it added to the article.
 15. A completion changes nothing but the word at my cursor and the article just before it.
+16. No suggestion changes a joined word, unless it's the one that I'm completing.
 
 ## Other rules
 - The rescue file is all that's saved. Locks and the original aren't. It holds just what quitting would have printed, and the program may write nowhere but its own folder.
@@ -30,6 +31,7 @@ None.
 - Marks are free, even those that some alphabets treat as letters, since a passage doesn't say which language's alphabet it means. So is a Hangul vowel or final that forms no modern syllable.
 - The first copies of a letter fade from the original, and the last copies in the new passage are the overdraft.
 - A word is a run of letters, their accents or vowel signs, and apostrophes, so "don't" is one and "well-read" is two. It has at least one letter.
+- A word is joined if a digit touches it, or if a single period or a single hyphen is all that comes between it and another letter or a digit, on either side. Its apostrophes are part of it, so the 's of "1990's" is joined. A digit is a decimal one of any script, and a hyphen may be a typeset one, but not a dash. A joined word is never swapped and is never the article, but she can complete it and lock it.
 - A lock stops her own edits too, so a held Backspace stops at a locked word.
 - Near the end means 24 letters left, or fewer.
 - The gauges read only the letters a to z that remain. A y is half a vowel. Vowels are running short under 33%, starved under 25%, and too many over 55%.
@@ -46,7 +48,7 @@ None.
 - An ending goes at the end of the passage, and treats the last word as finished. Endings with fewer words come first. They're sets of words in the list's order, with no regard to grammar.
 - If more than five endings are found, those that repeat another's longest word are the first to be left out.
 - A search does a bounded amount of work. If it finds nothing, the screen says whether it gave up or tried everything.
-- A swap that lets her finish comes with its closing phrase, and taking it makes both changes. Other swaps are offered if they shrink the overdraft or ease the gauges. Of a repeated word, only the last unlocked copy is tried.
+- A swap that lets her finish comes with its closing phrase, and taking it makes both changes. Other swaps are offered if they shrink the overdraft or ease the gauges. Of a repeated word, only the last copy that's neither locked nor joined is tried.
 - A swap's preview shows the passage's end, with any closing phrase, if that fits in view along with the new word. Otherwise the word is near the middle, and the cursor is hidden. A word that's too long for the rows that her passage has is shown from its start. Once she takes the swap or leaves the preview, the view follows her cursor again.
 - Each word is offered its best swap alone, and a new word that doesn't let her finish is offered only in its best place. Neither the new word nor a word of the closing phrase has just the old word's letters, since that would free nothing.
 - If Ctrl-F can't open the picker, it changes nothing, so a preview stays. Being overdrawn is the reason given before any other. On the original's screen it does nothing.

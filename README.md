@@ -6,6 +6,8 @@ Paste a passage, press Enter, and start writing. Used letters fade from the orig
 
 A completion that begins with a, e, i or o turns the article "a" just before it into "an", so "a id" becomes "an idea". Spelling alone decides: "a umbrella" and "a hour" stay, and "a one" becomes "an one". The "a" also stays if you've locked it, or have no n left for it.
 
+A piece of a numeral, an abbreviation or a compound is never swapped, and is never the article, so "3rd", "U.S.A" and "mother-in-law" stay as you wrote them. Such a word is *joined*: a digit touches it, or one period or one hyphen is all that parts it from another letter or a digit. So in "Fine.A", with its space missing, both words are joined. You can still complete a joined word, and lock it.
+
 To build an ending yourself, press Ctrl-F in those last 24 letters. The picker lists every word that's part of some ending, each with a way to finish after it in the fewest words. Take one, and it lists the words that can come next. With a very large list the search may give up, and the heading says so. Type a word to ask about it. Ctrl-X strikes out a word that you don't want suggested, until you restore it or quit.
 
 Accents and other marks are free, since a passage doesn't say which language's alphabet it means. So й spends an и, ñ spends an n, and a Hindi vowel sign spends nothing.
@@ -43,7 +45,7 @@ The proofs are about what the editor works out, and don't rule out a crash. Whic
 - Taking a suggestion, or a word from the picker, gives exactly the passage that was previewed. Taking a suggestion is one undo step.
 - Previewing, searching, narrowing the picker, striking, restoring and correcting the original leave your passage and its locks alone.
 - An ending only adds to the end of your passage. That a swap changes just one earlier word is only tested.
-- A completion changes only the word at the cursor, and may add one n to an "a" or "A" just before it. That "a" has no other letter joined to it, but it isn't proved to be an article: it may be the end of "U.S.A" or "3a". When the n is added is only tested, as is that the completion begins with what you typed.
+- A completion changes only the word at the cursor, and may add one n to an "a" or "A" just before it. That "a" is the only letter of its word, and wasn't found to be joined. Finding which words are joined is only tested. So is when the n is added, and that the completion begins with what you typed.
 - Striking a word takes just that word out of your list, and restoring puts the latest one back in its place. No struck word is listed as a completion, or in any row of the picker. That endings and swaps have none is only tested.
 - The case that a swap gives its new word never changes which letters it spends. Which case it gets is only tested.
 - Undo brings back whatever you erase or replace in either passage, and no earlier step is ever dropped. You can redo what you undid until you make a new change. How typing is grouped into steps is only tested.
@@ -66,6 +68,7 @@ The searches aren't proved. Each result is checked against these rules before it
 - That once you take a row's word, the rest of that row's words are listed, even if the search gives up, and that the word goes at the end.
 - That keys typed ahead in the picker act as they do when typed slowly. NOTES.md has the exceptions, which are a few keys right behind an Esc.
 - Which characters outside ASCII count as which letters, or as parts of a word, and that each letter can be seen to fade.
+- That no suggestion changes a joined word, other than the one that you're completing.
 - The spaces and capitals that a suggestion comes with, which completions turn "a" into "an", and that nothing else does.
 - The keys, and everything that's drawn, including the ★. Generated keys check that the fading, the counts and the overdraft agree on the screen, and that your writing, a previewed swap's word and your overdraft stay in view from 20 columns by 2 rows.
 - That a closed window, a failed keyboard and each signal that can be caught interrupt the editor, and that Ctrl-Q and Ctrl-C don't count as that. Besides SIGHUP, SIGINT, SIGQUIT and SIGTERM, signals are caught only on Linux.

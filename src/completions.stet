@@ -65,11 +65,12 @@ spec fn keeps_all_but_article(after: Draft, before: Draft, word: Span) -> Bool {
   }
 }
 
-// Returns whether the cell at `at` is an a that's the only letter of its word, with just spaces and
-// line breaks between it and `position`.
+// Returns whether the cell at `at` is an a that's the only letter of a word that isn't joined, with
+// just spaces and line breaks between it and `position`.
 spec fn is_lone_a_before(current: Draft, at: Size, position: Size) -> Bool {
   cells = current.cells
   cells[at].char is 'a' | 'A'
+    and not current.is_joined(current.word_at(at))
     and (every between in at + 1..position { cells[between].char is ' ' | '\n' })
     and every earlier in 0..at {
       letter_of(cells[earlier].char) is none
@@ -97,8 +98,9 @@ fn article_before(current: Draft, span: Span) -> Size? {
   is_article = cell.char == 'a' or (cell.char == 'A' and begins_sentence(current, at))
   if not is_article or cell.is_locked() { return none }
 
-  is_whole_word = without_quotes(current, current.word_at(at)) == Span { start: at, end: at + 1 }
-  if is_whole_word { at } else { none }
+  word = current.word_at(at)
+  is_whole_word = without_quotes(current, word) == Span { start: at, end: at + 1 }
+  if is_whole_word and not current.is_joined(word) { at } else { none }
 }
 
 // Returns whether this word turns the article into "an". `usable_ns` is how many n's the two can

@@ -1,5 +1,6 @@
 // A passage that's being written, with its cursor and its locked words.
-import ./letters { is_mark, is_word_part, letter_of }
+import unicode
+import ./letters { is_mark, is_spacing_mark, is_word_part, letter_of }
 
 // The first character of a locked word is marked apart from the rest, so that the locked cells by
 // themselves say where each locked word begins.
@@ -118,6 +119,32 @@ pub fn Draft.word_at(self, position: Size) -> Span {
   while start > 0 and is_word_part(@cells[start - 1].char) { start -= 1 }
   while end < @cells.size and is_word_part(@cells[end].char) { end += 1 }
   Span { start, end }
+}
+
+// Returns whether a word is a piece of a numeral, an abbreviation or a compound, as the words of
+// "3rd", "U.S.A" and "well-read" are.
+pub fn Draft.is_joined(self, word: Span) -> Bool {
+  require word.end <= @cells.size
+
+  if joins(@cells.get(word.end)?.char, @cells.get(word.end + 1)?.char) { return true }
+  if word.start == 0 { return false }
+
+  // A letter's marks don't come between it and what follows.
+  beyond = @cells[..word.start - 1].last_where(
+    cell => not is_mark(cell.char) and not is_spacing_mark(cell.char)
+  )
+  joins(@cells[word.start - 1].char, beyond?.char)
+}
+
+// `touching` is the character on one side of a word, and `beyond` is the next one on that side.
+fn joins(touching: Char?, beyond: Char?) -> Bool {
+  match (touching, beyond) {
+    (some('.' | '-' | '\u{2010}' | '\u{2011}'), some(char)) => {
+      letter_of(char) is not none or unicode.is_digit(char)
+    }
+    (some(char), _) => unicode.is_digit(char)
+    (none, _) => false
+  }
 }
 
 pub fn Draft.move_to(edit self, position: Size) {

@@ -58,7 +58,7 @@ pub fn is_word_part(char: Char) -> Bool {
 }
 
 // This is written beside its letter, as many of the vowel signs of Indian scripts are.
-fn is_spacing_mark(char: Char) -> Bool {
+pub fn is_spacing_mark(char: Char) -> Bool {
   Int(char) >= 128 and unicode.category(char) is :spacing_mark
 }
 

@@ -94,13 +94,16 @@ fn find_plans(current: Draft, words: Lexicon, left: Supply, budget: Budget) -> (
   (plans, is_cut_short)
 }
 
-// Returns the unlocked words, from the last to the first. A repeated word is only listed once.
+// Returns the words that are neither locked nor joined, from the last to the first. A repeated word
+// is only listed once.
 fn swappable_words(current: Draft) -> List<Span> {
   var spans = List<Span>(), seen = Set<List<Letter>>(), position = current.cells.size
   loop {
     word = current.word_at(position)
     span = without_quotes(current, word)
-    if span.start < span.end and not current.cells[span.start].is_locked() {
+    if span.start < span.end
+        and not current.cells[span.start].is_locked()
+        and not current.is_joined(word) {
       spent = letters_in(current.chars_in(span))
       if not seen.has(spent) { spans.push(span) }
       seen.add(spent)
