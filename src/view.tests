@@ -1002,3 +1002,16 @@ test "a swapped word that's longer than a row is shown whole, or else from its s
   frame = player.press("#\r".repeat(9) + "z" + "\r#".repeat(9) + "\x1b[Z")
   expect marked_as_new(frame) == "a".repeat(shown)
 }
+
+test "an unpaired straight quote doesn't spoil the spacing at a later one" {
+  (original, written, added) = each(
+    ("Dormitory", `12" "dirty"`, " room"),
+    ("Dormitory", `12" dirty "`, "room"),
+    ("Dormitory", `dirty ("`, "room"),
+    ("Dormitory", `"dirty—"`, " room"),
+    ("Dormitory dirty", "\"Dirty.\n\n\"Dirty.\"", " Room"),
+  )
+  var player = Player.new(original, list: "room")
+  _ = player.press("\x1b[200~{written}\x1b[201~{pick}\r")
+  expect player.written() == written + added
+}
