@@ -308,3 +308,60 @@ test "locking the joined words changes no suggestion, apart from completing one"
   expect passages_on_offer(parts.join("") + ending, is_completing)
     == passages_on_offer(locked + ending, is_completing)
 }
+
+// Each of these is followed by a straight double quote, which opens a quotation or closes one.
+const before_opening = [
+  " ",
+  "\u{3000}",
+  "\n",
+  "(",
+  "[",
+  "\{",
+  "“",
+  "‘",
+  "«",
+  ` "`,
+  " '",
+  `("'`,
+  ` '"`,
+]
+
+const before_closing = ["", ",", "3", "—", "-", "/", ")", "”", "’", "»", `"`, "'", `,'"`]
+
+type Earlier = List<Mark> where it.size <= 6
+
+table Mark | text: Str {
+  straight | `"`
+  single   | "'"
+  curly    | "“"
+  space    | " "
+  line     | "\n"
+  digit    | "3"
+}
+
+test "a straight quote is spaced by what's just before it, whatever came earlier" (
+  earlier: Earlier,
+  pick: u8,
+  opens: Bool,
+) {
+  (before, added) = if opens {
+    (before_opening[pick % before_opening.size], "room")
+  } else {
+    (before_closing[pick % before_closing.size], " room")
+  }
+
+  written = "{earlier.map(mark => mark.text).join("")} dirty{before}\""
+  (kind, typed) = each((each(Kind.completion, :ending, :pick), "dirty"), (:swap, "dizzy"))
+  var app = App.new(clean("Dormitory"), Lexicon.parse("dirty room"))
+  app.perform(:insert(clean(written.replace("dirty", typed))))
+  if kind is :pick { app.open_picker() } else { app.run_search() }
+  outcome = app.suggestions[app.positions_of(kind)[0]].outcome
+  expect text_of(outcome.chars()).trim_end() == written + added
+}
+
+test "straight quotes at the passage's start open quotations" {
+  written = each(`"`, `""`, `'"`)
+  var app = App.new(clean("room"), Lexicon.parse("room"))
+  app.perform(:insert(clean(written)))
+  expect marked(app.suggestions[0].outcome) == "{written}Room "
+}
