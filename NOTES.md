@@ -44,6 +44,7 @@ None.
 - A word list's entries that aren't one word, such as "well-read", are left out. Of two that differ only in case, the lower-case one is kept.
 - A suggestion gets a space before it if it needs one, and a capital if it begins a sentence. A word that's completed or swapped keeps its case. An apostrophe that's already there serves for the first one of a word such as 'twas.
 - The exception is a swap of I, I'm, I'd, I'll or I've, with any apostrophe. The new word is spelled as in the list, with a capital added only if it begins a sentence.
+- A straight double quote opens a quotation if it's at the passage's start, or just after a space, a line break, an opening bracket or an opening quote. Any other closes one, and quotes earlier in the passage make no difference. A suggestion gets a space after a closing quote, and none after an opening one.
 - A word begins a sentence if nothing but spaces, line breaks and quotes come between it and the passage's start, a period, a ! or a ?. So one that follows a bracket or a dash doesn't.
 - An ending goes at the end of the passage, and treats the last word as finished. Endings with fewer words come first. They're sets of words in the list's order, with no regard to grammar.
 - If more than five endings are found, those that repeat another's longest word are the first to be left out.

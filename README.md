@@ -4,6 +4,8 @@ A toy editor for rewriting a paragraph with exactly the same letters, in a full-
 
 Paste a passage, press Enter, and start writing. Used letters fade from the original, and any that you overdraw turn red. Two gauges warn when what's left is short of vowels or heavy with awkward consonants. Completions marked ▲ improve that balance, and those marked ▽ worsen it. In the last 24 letters, the toy searches for endings, and for single earlier words that you could swap. A ★ finishes the anagram.
 
+The spaces and capitals that a suggestion comes with follow English usage, whatever the passage's language.
+
 A completion that begins with a, e, i or o turns the article "a" just before it into "an", so "a id" becomes "an idea". Spelling alone decides: "a umbrella" and "a hour" stay, and "a one" becomes "an one". The "a" also stays if you've locked it, or have no n left for it.
 
 A piece of a numeral, an abbreviation or a compound is never swapped, and is never the article, so "3rd", "U.S.A" and "mother-in-law" stay as you wrote them. Such a word is *joined*: a digit touches it, or one period or one hyphen is all that parts it from another letter or a digit. So in "Fine.A", with its space missing, both words are joined. You can still complete a joined word, and lock it.

@@ -326,7 +326,7 @@ const before_opening = [
   ` '"`,
 ]
 
-const before_closing = ["", ",", "3", "—", "-", "/", ")", "”", "’", "»", `"`, "'", `,'"`]
+const before_closing = ["", ",", " 3", "—", "-", "/", ")", "”", "’", "»", `"`, "'", `,'"`]
 
 type Earlier = List<Mark> where it.size <= 6
 

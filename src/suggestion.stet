@@ -186,12 +186,14 @@ fn is_quote(char: Char) -> Bool { char is '"' | '“' | '”' | '‘' or is_apos
 fn needs_space_after(text: [Char]) -> Bool {
   if text.last() is some('-' | '—' | '/') { return false }
 
-  // A single quote opens a quotation if it follows a space or something else that opens.
-  last = text.last_where(char => not is_apostrophe(char)) else return false
+  // A single or a straight quote opens a quotation if it follows a space or something else that
+  // opens, so what comes before a run of them decides.
+  at = text.find_last_where(char => char != '"' and not is_apostrophe(char)) else return false
+  if text[at] is ' ' | '\n' | '(' | '[' | '“' | '‘' { return false }
 
-  // A straight double quote closes a quotation if it's an even one.
-  if last == '"' { return text.count(char => char == '"') % 2 == 0 }
-  last is not ' ' | '\n' | '(' | '[' | '“' | '‘'
+  // A straight double quote also opens after the rarer kinds of space, bracket and quote.
+  opens = unicode.category(text[at]) is :space_separator | :open_punctuation | :initial_punctuation
+  not (opens and text[at..].has('"'))
 }
 
 // Returns a word in the case of the one that it replaces. A lone capital counts as an initial.
