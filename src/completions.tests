@@ -275,3 +275,15 @@ test "a joined word can be completed, and locked" {
   expect outcomes(sample, "pine-or", "orange") == ["pine-orange "]
   expect outcomes(sample, "[pine]-or", "orange") == ["[pine]-orange "]
 }
+
+test "a name is completed as it's listed, or else keeps the capitals that she typed" {
+  (list, typed, expected) = each(
+    ("O'Brien", "O'B", "O'Brien"),
+    ("O'Brien", "o'b", "O'Brien"),
+    ("O'Brien", "O'BR", "O'BRIEN"),
+    ("mcdonald", "McD", "McDonald"),
+    ("orange", "Or", "Orange"),
+    ("orange", "OR", "ORANGE"),
+  )
+  expect outcomes(sample, "Ask {typed}", list) == ["Ask {expected} "]
+}
