@@ -1,3 +1,4 @@
+import unicode
 import ./fixtures { draft_of, marked }
 import ./letters { clean, text_of }
 import ./plain { SmallLetter, SmallWord, lexicon_of, spelled, surplus, without }
@@ -286,4 +287,38 @@ test "a name is completed as it's listed, or else keeps the capitals that she ty
     ("orange", "OR", "ORANGE"),
   )
   expect outcomes(sample, "Ask {typed}", list) == ["Ask {expected} "]
+}
+
+// Returns the text with a capital for each character whose bit is set.
+fn with_capitals(text: Str, bits: Int) -> List<Char> {
+  chars = text.char_list()
+  List.filled_by(chars.size, at => {
+    if (bits >> at) % 2 == 1 { unicode.upper_char(chars[at]) } else { chars[at] }
+  })
+}
+
+test "however a word is listed and typed, its completion keeps her capitals and invents none" {
+  (word, start) = each(("abcd", "abc"), ("é'жb", "e’ж"))
+  listed = with_capitals(word, each(0..16))
+  typed = with_capitals(start, each(0..8))[..each(1..=3)]
+  [offer] = offers("so {word}", "so {text_of(typed)}", text_of(listed)) else panic("there's one")
+  completed = offer.outcome.chars()[3..7]
+
+  hers = typed.map(char => unicode.is_upper(char))
+  is_as_listed = hers == listed[..typed.size].map(char => unicode.is_upper(char))
+  is_shouted = hers.count(it => it) > 1 and not typed.any(char => unicode.is_lower(char))
+  for at, char in listed {
+    is_raised = not is_as_listed and (is_shouted or hers.get(at) == true)
+    expect completed[at] == if is_raised { unicode.upper_char(char) } else { char }
+  }
+}
+
+test "a capital that she typed stays, even if the list's letter has none of its own" {
+  (list, typed, expected) =
+    each(("straße", "STRAẞ", "STRAẞE"), ("ǰak", "J", "Jak"), ("ᾅδης", "ᾍ", "ᾍδης"))
+  expect outcomes("so {list}", "so {typed}", list) == ["so {expected} "]
+}
+
+test "a word that begins with an apostrophe keeps her capitals in their places" {
+  expect outcomes("so it was", "so 'tW", "'twas") == ["so 'tWas "]
 }
