@@ -42,8 +42,10 @@ None.
 - The article stays "a" if it's locked (rule 4), or if no n would be left once the completion has its own letters (rule 5). The completion is still offered.
 - The article's n is always in lower case, and is previewed as new text. It counts toward the completion's rank and mark, but the list shows the word alone, and Ctrl-X strikes that.
 - A word list's entries that aren't one word, such as "well-read", are left out. Of two that differ only in case, the lower-case one is kept.
-- A suggestion gets a space before it if it needs one, and a capital if it begins a sentence. A word that's completed or swapped keeps its case. An apostrophe that's already there serves for the first one of a word such as 'twas.
-- The exception is a swap of I, I'm, I'd, I'll or I've, with any apostrophe. The new word is spelled as in the list, with a capital added only if it begins a sentence.
+- A suggestion gets a space before it if it needs one, and a capital if it begins a sentence. An apostrophe that's already there serves for the first one of a word such as 'twas.
+- A word that's completed or swapped follows the case of what it replaces. It's all in capitals if that has two or more and no small letter, gets a first capital if that has one, and is otherwise as in the list.
+- One exception is a swap of I, I'm, I'd, I'll or I've, with any apostrophe. The new word is spelled as in the list, with a capital added only if it begins a sentence.
+- The others are for completions. If she has typed a word's start in just the case that the list gives it, whatever its accents, the completion is spelled as in the list. And a capital that she typed always stays a capital.
 - A straight double quote opens a quotation if it's at the passage's start, or just after a space, a line break, an opening bracket or an opening quote. Any other closes one, and quotes earlier in the passage make no difference. A suggestion gets a space after a closing quote, and none after an opening one.
 - A word begins a sentence if nothing but spaces, line breaks and quotes come between it and the passage's start, a period, a ! or a ?. So one that follows a bracket or a dash doesn't.
 - An ending goes at the end of the passage, and treats the last word as finished. Endings with fewer words come first. They're sets of words in the list's order, with no regard to grammar.

@@ -52,7 +52,7 @@ test "a completion follows the case, quotes and punctuation around it" {
 
 test "a letter stays in lower case if its capital would count as another letter" {
   expect outcomes("ılık", "", "ılık") == ["ılık "]
-  expect outcomes("kılık", "KıL", "kılık") == ["Kılık "]
+  expect outcomes("kılık", "KıL", "kılık") == ["KıLık "]
   expect outcomes("saçı", "SA", "saçı") == ["SAÇı "]
 }
 

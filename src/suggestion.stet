@@ -122,12 +122,13 @@ pub fn follows_apostrophe(current: Draft, span: Span) -> Bool {
   span.start > 0 and is_apostrophe(current.cells[span.start - 1].char)
 }
 
-// Returns words from the list as they'd be written in place of a span, which may be empty.
+// Returns words from the list as they'd be written in place of a span. That's either empty, or has
+// what she has typed of the word.
 pub fn written_in(current: Draft, span: Span, words: Str) -> List<Char> {
   text = if span.start == span.end {
     written_at(current, span.start, words)
   } else {
-    cased_like(current.chars_in(span), words)
+    completed(current.chars_in(span), words)
   }
 
   sharing_apostrophe(current, span, text)
@@ -195,6 +196,30 @@ fn needs_space_after(text: [Char]) -> Bool {
   opens = unicode.category(text[at]) is :space_separator | :open_punctuation | :initial_punctuation
   not (opens and text[at..].has('"'))
 }
+
+// Returns a word as it's listed, if she has typed its start in that case. Otherwise it follows her
+// case, and keeps each of her capitals.
+fn completed(typed: [Char], word: Str) -> List<Char> {
+  listed = word.char_list()
+  hers = typed.filter(char => letter_of(char) is not none)
+  places = List.filled_by(listed.size, at => at).filter(at => letter_of(listed[at]) is not none)
+  if hers.map(char => is_capital(char)) == places[..hers.size].map(at => is_capital(listed[at])) {
+    return listed
+  }
+
+  var text = cased_like(typed, word)
+  for at, char in hers {
+    if not is_capital(char) { continue }
+
+    // The list's letter has the right accents, but one such as ß has no capital to offer.
+    capital = capital_of(text[places[at]])
+    text[places[at]] = if is_capital(capital) { capital } else { char }
+  }
+
+  text
+}
+
+fn is_capital(char: Char) -> Bool { unicode.lower_char(char) != char }
 
 // Returns a word in the case of the one that it replaces. A lone capital counts as an initial.
 fn cased_like(model: [Char], word: Str) -> List<Char> {
