@@ -8,6 +8,7 @@ import ./suggestion { Kind }
 
 const up = "\x1b[A"
 const down = "\x1b[B"
+const left = "\x1b[D"
 const right = "\x1b[C"
 const page_up = "\x1b[5~"
 const page_down = "\x1b[6~"
@@ -1014,4 +1015,27 @@ test "an unpaired straight quote doesn't spoil the spacing at a later one" {
   var player = Player.new(original, list: "room")
   _ = player.press("\x1b[200~{written}\x1b[201~{pick}\r")
   expect player.written() == written + added
+}
+
+// Returns the text of the cursor's row from the cursor on, by the columns that it's drawn in.
+fn from_cursor(frame: Frame) -> Text {
+  (column, row) = frame.cursor else panic("there's no cursor")
+  var rest = Frame.new((frame.columns, 1))
+  rest.put_row(-column, 0, frame.runs()[row])
+  rest.text().trim_end()
+}
+
+test "after any emoji, the cursor is on the letter that she'd type in front of" {
+  emoji = each("👩‍👩‍👧", "👍🏽", "🤷‍♀️", "❤️‍🔥", "👍")
+  var player = Player.new("Dormitory")
+  expect from_cursor(player.press("\x1b[200~{emoji} dirty room\x1b[201~" + left.repeat(4)))
+    == "room"
+  _ = player.press("X")
+  expect player.written() == "{emoji} dirty Xroom"
+}
+
+test "Down goes by the columns that an emoji is drawn in" {
+  var player = Player.new("Dormitory")
+  _ = player.press("\x1b[200~👍🏽 ab\n1234567\x1b[201~" + left.repeat(8) + "{down}X")
+  expect player.written() == "👍🏽 ab\n12345X67"
 }
