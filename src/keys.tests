@@ -102,3 +102,24 @@ test "Left and Right go round the kinds of suggestion" {
     expect app.chosen()?.kind.name == kind
   }
 }
+
+test "no arrow key leaves the cursor inside an emoji" {
+  emoji = each("👍🏽", "👩‍👩‍👧", "🤷‍♀️", "❤️‍🔥", "🇳🇴")
+  passage = "{emoji}{emoji} a{emoji}"
+  (from, key, expected) = each((Key.end, Key.left, "|{passage}"), (:home, :right, "{passage}|"))
+  mods = each(Mods.plain, :ctrl)
+  var app = app_with(passage)
+  app.press(from)
+  for _ in 0..5 {
+    app.press(key, mods)
+    expect app.with_cursor().count(emoji) == 3
+  }
+
+  expect app.with_cursor() == expected
+}
+
+test "Backspace takes a skin tone off, and leaves its emoji" {
+  var app = app_with("👍🏽")
+  app.press(:backspace)
+  expect app.with_cursor() == "👍|"
+}

@@ -2,7 +2,7 @@
 import extra/tui
 import extra/tui { Frame, Style }
 import ./fixtures { marked }
-import ./letters { clean }
+import ./letters { clean, text_of }
 import ./lexicon { Lexicon }
 import ./suggestion { Kind }
 
@@ -1038,4 +1038,79 @@ test "Down goes by the columns that an emoji is drawn in" {
   var player = Player.new("Dormitory")
   _ = player.press("\x1b[200~👍🏽 ab\n1234567\x1b[201~" + left.repeat(8) + "{down}X")
   expect player.written() == "👍🏽 ab\n12345X67"
+}
+
+// Each of these is drawn as one picture, two columns wide.
+table Emoji | text: Str {
+  toned     | "👍🏽"
+  narrow    | "☝🏿"
+  family    | "👩‍👩‍👧"
+  shrug     | "🤷‍♀️"
+  burning   | "❤️‍🔥"
+  kiss      | "👩🏽‍❤️‍💋‍👨🏿"
+  flag      | "🇳🇴"
+  keycap    | "1\u{fe0f}\u{20e3}"
+}
+
+table Part | text: Str {
+  emoji    | "👍"
+  several  | "👍👍👍"
+  narrow   | "b"
+  word     | "dirty"
+  wide     | "漢"
+  marked   | "e\u{332}"
+  space    | " "
+  line     | "\n"
+}
+
+table Arrow | keys: Str {
+  to_left   | left
+  to_right  | right
+  to_above  | up
+  to_below  | down
+}
+
+type Parts = List<Part> where it.size <= 16
+type Arrows = List<Arrow> where it.size <= 8
+
+// Compares the screen after each arrow with one that has a plain 👍 in each emoji's place.
+fn expect_drawn_as_plain(emoji: Emoji, parts: [Part], arrows: [Arrow], columns: Size) {
+  simple = "b" + parts.map(part => part.text).join("")
+  passage = simple.replace("👍", emoji.text)
+  var player = Player.new(passage, (columns, 60)), model = Player.new(simple, (columns, 60))
+  player.session.send_event(:paste(passage))
+  model.session.send_event(:paste(simple))
+  for keys in [""] + arrows.map(arrow => arrow.keys) {
+    (frame, expected) = (player.press(keys), model.press(keys))
+    expect frame.text().replace(emoji.text, "👍") == expected.text()
+    expect frame.cursor == expected.cursor
+
+    draft = player.screen.app.rewrite.draft
+    rest = text_of(draft.chars()[draft.cursor..])
+    expect rest.starts_with(from_cursor(frame))
+  }
+}
+
+test "any emoji is wrapped and moved over as a plain one is, with the cursor where she'd type" (
+  emoji: Emoji,
+  parts: Parts,
+  arrows: Arrows,
+  columns: Columns,
+) {
+  expect_drawn_as_plain(emoji, parts, arrows, columns)
+}
+
+test "full rows of any emoji are drawn whole, and Up and Down go straight through them" {
+  parts = List.filled(7, Part.several) + [Part.word]
+  arrows: List<Arrow> = [:to_above, :to_left, :to_above, :to_right, :to_below, :to_below]
+  expect_drawn_as_plain(each(Emoji.all), parts, arrows, each(20, 21))
+}
+
+test "where an edit leaves the cursor inside an emoji, her next letter is drawn at the cursor" {
+  (start, end) = each(("👍", "🏽"), ("🇳", "🇴"), ("❤", "\u{fe0f}"), ("👩‍👩\u{200d}", "👧"))
+  var player = Player.new("Dormitory")
+  before = player.press("{end}\x01\x1b[200~{start}\x1b[201~")
+  var after = player.press("X")
+  after.cursor = before.cursor
+  expect from_cursor(after) == "X{end}"
 }
