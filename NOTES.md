@@ -20,6 +20,7 @@ None.
 14. Taking a completion gives just the passage that I previewed, and one undo takes back both the word and any n that it added to the article.
 15. A completion changes nothing but the word at my cursor and the article just before it.
 16. No suggestion changes a joined word, unless it's the one that I'm completing.
+17. The cursor is shown where my next letter goes in. In a preview, that's once I've taken it.
 
 ## Other rules
 - The rescue file is all that's saved. Locks and the original aren't. It holds just what quitting would have printed, and the program may write nowhere but its own folder.
@@ -33,6 +34,7 @@ None.
 - A word is a run of letters, their accents or vowel signs, and apostrophes, so "don't" is one and "well-read" is two. It has at least one letter.
 - A word is joined if a digit touches it, or if a single period or a single hyphen is all that comes between it and another letter or a digit, on either side. Its apostrophes are part of it, so the 's of "1990's" is joined. A digit is a decimal one of any script, and a hyphen may be a typeset one, but not a dash. A joined word is never swapped and is never the article, but she can complete it and lock it.
 - A lock stops her own edits too, so a held Backspace stops at a locked word.
+- The cursor, wrapping, Up and Down all go by the columns in which the text is drawn. An emoji with a skin tone, a joined one or a flag takes two. No row ends inside one and no arrow stops there, though Backspace and Delete erase it a part at a time.
 - Near the end means 24 letters left, or fewer.
 - The gauges read only the letters a to z that remain. A y is half a vowel. Vowels are running short under 33%, starved under 25%, and too many over 55%.
 - A j, q, x or z has 4 points of awkwardness, a k or v has 2, and a b, f, g, p or w has 1. The remainder is heavy over 25 points in 100 letters, and clogged over 45.

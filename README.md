@@ -72,7 +72,7 @@ The searches aren't proved. Each result is checked against these rules before it
 - Which characters outside ASCII count as which letters, or as parts of a word, and that each letter can be seen to fade.
 - That no suggestion changes a joined word, other than the one that you're completing.
 - The spaces and capitals that a suggestion comes with, which completions turn "a" into "an", and that nothing else does.
-- The keys, and everything that's drawn, including the ★. Generated keys check that the fading, the counts and the overdraft agree on the screen, and that your writing, a previewed swap's word and your overdraft stay in view from 20 columns by 2 rows.
+- The keys, and everything that's drawn, including the ★. Generated keys check that the fading, the counts and the overdraft agree on the screen, and that your writing, a previewed swap's word and your overdraft stay in view from 20 columns by 2 rows. They also check that the cursor is shown where your next letter goes in, among emoji too.
 - That a closed window, a failed keyboard and each signal that can be caught interrupt the editor, and that Ctrl-Q and Ctrl-C don't count as that. Besides SIGHUP, SIGINT, SIGQUIT and SIGTERM, signals are caught only on Linux.
 - The rescue files' names, their privacy and their notice. Rescues are tried with eight windows closing together, a terminal that has stalled, slow searches that were typed ahead, and a disk that's full, failing or hung.
 - That piped or redirected input is refused.

@@ -1,5 +1,6 @@
 // A passage that's being written, with its cursor and its locked words.
 import unicode
+import ./glyphs { attached_in }
 import ./letters { is_mark, is_spacing_mark, is_word_part, letter_of }
 
 // The first character of a locked word is marked apart from the rest, so that the locked cells by
@@ -184,5 +185,15 @@ pub fn Draft.destination(self, motion: Motion) -> Size {
     :end => at = @cells.size
   }
 
+  at
+}
+
+// Returns the destination, or the far side of any emoji that it's inside. Erasing can take an emoji
+// apart, but the cursor couldn't be shown inside one.
+pub fn Draft.stopping_place(self, motion: Motion) -> Size {
+  is_attached = attached_in(@chars())
+  var at = @destination(motion)
+  step = if at < @cursor { -1 } else { 1 }
+  while 0 < at < @cells.size and is_attached[at] { at += step }
   at
 }

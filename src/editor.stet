@@ -79,7 +79,7 @@ pub fn Editor.perform(edit self, command: Command) -> Refusal? {
       if not next.toggle_lock() { return :no_word }
       @advance(next)
     }
-    :move(motion) => @draft.move_to(next.destination(motion))
+    :move(motion) => @draft.move_to(next.stopping_place(motion))
     :move_to(position) => @draft.move_to(position)
     :undo => {
       earlier = @past.pop() else return :nothing_to_undo

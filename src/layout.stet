@@ -2,14 +2,21 @@
 import unicode
 import extra/tui { display_width }
 import ./draft { Span }
-import ./letters { end_of_marks, is_mark, text_of }
+import ./glyphs { attached_in }
+import ./letters { text_of }
 
-pub type Layout { text: List<Char>, widths: List<Int>, pub readonly rows: List<Span> }
+pub type Layout {
+  text: List<Char>,
+  is_attached: List<Bool>,
+  widths: List<Int>,
+  pub readonly rows: List<Span>,
+}
 
 // Breaks rows after a space where it can, and breaks before `unbroken` sooner than inside it. The
 // last column is kept for a space or the cursor.
 pub fn Layout.new(take text: List<Char>, columns: Size, unbroken: Span? = none) -> Layout {
-  widths = List.filled_by(text.size, at => width_at(text, at))
+  is_attached = attached_in(text)
+  widths = List.filled_by(text.size, at => width_at(text, is_attached, at))
   var rows = List<Span>(), start = 0, word_start = 0, width = 0
   for at, char in text {
     is_break = char is ' ' | '\n'
@@ -35,20 +42,40 @@ pub fn Layout.new(take text: List<Char>, columns: Size, unbroken: Span? = none) 
   }
 
   rows.push(Span { start, end: text.size })
-  Layout { text, widths, rows }
+  Layout { text, is_attached, widths, rows }
 }
 
-// A character is measured with its marks, as it's drawn, since one can make it a wide emoji.
-fn width_at(text: [Char], at: Size) -> Int {
-  if is_mark(text[at]) { return 0 }
-  end = end_of_marks(text, at)
+// A character is measured as it's drawn, with all that's attached to it.
+fn width_at(text: [Char], is_attached: [Bool], at: Size) -> Int {
+  if is_attached[at] { return 0 }
+  end = end_of_glyph(is_attached, at)
   if end == at + 1 { unicode.char_width(text[at]) } else { display_width(text_of(text[at..end])) }
 }
 
-// Returns the column and row of a position in the text.
+// Returns the position after a character and all that's attached to it.
+fn end_of_glyph(is_attached: [Bool], at: Size) -> Size {
+  var end = at + 1
+  while end < is_attached.size and is_attached[end] { end += 1 }
+  end
+}
+
+// Returns the parts of a row that are each drawn in one piece, without its line break.
+pub fn Layout.glyphs_in(self, row: Span) -> List<Span> {
+  var glyphs = List<Span>(), start = row.start
+  while start < row.end and @text[start] != '\n' {
+    end = end_of_glyph(@is_attached[..row.end], start)
+    glyphs.push(Span { start, end })
+    start = end
+  }
+
+  glyphs
+}
+
+// Returns the column and row where a character would be drawn if it were typed at this position.
+// An edit can leave that inside a glyph, so the row's start is measured afresh.
 pub fn Layout.place_of(self, position: Size) -> (Int, Int) {
   row = @rows.partition_point(span => span.start <= position) - 1
-  (@widths[@rows[row].start..position].sum(), row)
+  (display_width(text_of(@text[@rows[row].start..position])), row)
 }
 
 // Returns the position that's nearest to a column and row, which may be outside the text.
@@ -66,7 +93,7 @@ pub fn Layout.position_at(self, column: Int, row: Int) -> Size {
 
   // The end of any other row is the start of the next, so this goes before its last character.
   var last = span.end - 1
-  while last > 0 and is_mark(@text[last]) { last -= 1 }
+  while last > 0 and @is_attached[last] { last -= 1 }
   last
 }
 

@@ -42,13 +42,6 @@ pub fn is_apostrophe(char: Char) -> Bool { char is '\'' | '’' | 'ʼ' }
 // Returns whether this is drawn on the character before it, as a separate accent is.
 pub fn is_mark(char: Char) -> Bool { Int(char) >= 128 and unicode.char_width(char) == 0 }
 
-// Returns the position after a character and the marks that are drawn on it.
-pub fn end_of_marks(text: [Char], at: Size) -> Size {
-  var end = at + 1
-  while end < text.size and is_mark(text[end]) { end += 1 }
-  end
-}
-
 // A word is a run of these characters, so "don't" is one word and "well-read" is two.
 pub fn is_word_part(char: Char) -> Bool {
   claim if Int(char) < 128 { result == (char is 'a'..='z' | 'A'..='Z' | '\'') }

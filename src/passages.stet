@@ -3,7 +3,7 @@ import extra/term_ui as ui
 import extra/tui { Frame, Style }
 import ./draft { Draft, Span }
 import ./layout { Layout }
-import ./letters { end_of_marks, text_of }
+import ./letters { text_of }
 import ./supply { unpaired }
 import ./theme
 
@@ -51,11 +51,8 @@ fn draw(
 ) {
   for row, span in wrapped.rows[first_row..].first_items(frame.rows) {
     frame.put(0, row, "", theme.plain)
-    var start = span.start
-    while start < span.end and text[start] != '\n' {
-      end = end_of_marks(text[..span.end], start)
-      frame.append(text_of(text[start..end]), style(start))
-      start = end
+    for glyph in wrapped.glyphs_in(span) {
+      frame.append(text_of(text[glyph.start..glyph.end]), style(glyph.start))
     }
   }
 }
