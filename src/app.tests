@@ -1,5 +1,5 @@
 // Plays generated games, and judges each suggestion from the text alone.
-import ./fixtures { draft_of, marked }
+import ./fixtures { draft_of, locked_words, marked }
 import ./letters { clean, text_of }
 import ./picker { Row }
 import ./plain { is_joined_between }
@@ -49,10 +49,6 @@ fn App.play(edit self, step: Step) {
 
 fn copies(passage: Draft, letter: Char) -> Int {
   passage.cells.count(cell => cell.char.lower_ascii() == letter)
-}
-
-fn locked_words(passage: Draft) -> List<Text> {
-  marked(passage).split_in(ascii_set(" .")).filter(word => word.has('[')).map(word => "{word}")
 }
 
 test "every suggestion keeps the rules, whatever came before" (steps: List<Step>) {

@@ -1,5 +1,5 @@
 import unicode
-import ./fixtures { draft_of, marked }
+import ./fixtures { draft_of, marked, orchard }
 import ./letters { clean, text_of }
 import ./plain { SmallLetter, SmallWord, lexicon_of, spelled, surplus, without }
 
@@ -191,8 +191,6 @@ test "a completion of I keeps its capital" {
     completions(clean("so {word}"), draft_of("so {typed}"), Lexicon.parse(word.lower_ascii()))
   expect offers.map(offer => marked(offer.outcome)) == ["so {word} "]
 }
-
-const orchard = "Nine plain apples and one useful orange"
 
 test "the article is a whole a, or an A that begins a sentence, with only spaces after it" {
   (written, expected) = each(

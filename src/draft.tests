@@ -1,5 +1,5 @@
 import unicode
-import ./fixtures { draft_of, marked }
+import ./fixtures { draft_of, locked_words, marked }
 import ./letters { clean }
 
 // Returns the draft after the edit, or none if it's refused.
@@ -63,10 +63,6 @@ test "the cursor moves by characters and words, and stops at the ends" {
 
 type Position = Int where 0 <= it <= 16
 type Piece = Int where 0 <= it < 6
-
-fn locked_words(draft: Draft) -> List<Text> {
-  marked(draft).split_in(ascii_set(" ,")).filter(word => word.has('[')).map(word => "{word}")
-}
 
 test "no edits change the locked words" (edits: List<(Position, Position, Piece)>) {
   var draft = draft_of("[a] cat [won't] [sit], ok")

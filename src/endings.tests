@@ -1,6 +1,6 @@
 import ./fixtures { draft_of, marked }
 import ./letters { clean, letters_in }
-import ./plain { SmallLetter, SmallWords, fewest_words, lexicon_of, spelled }
+import ./plain { Remainder, SmallWords, fewest_words, lexicon_of, spelled }
 
 fn outcomes(original: Str, written: Str, words: Str) -> List<Text> {
   found = endings(clean(original), draft_of(written), Lexicon.parse(words))
@@ -48,8 +48,6 @@ test "the starter list closes an ordinary remainder of the largest size" {
   found = endings(clean("in possession of a great house"), draft_of("a"), Lexicon.starter())
   expect found.offers.size == per_kind
 }
-
-type Remainder = List<SmallLetter> where 1 <= it.size <= 7
 
 // This is what "None in your word list" says.
 test "the shortest ending is found, unless the search says that it gave up" (

@@ -2,6 +2,9 @@
 import ./draft { Draft }
 import ./letters { clean }
 
+// An original with n's to spare, for the tests of articles.
+pub const orchard = "Nine plain apples and one useful orange"
+
 pub fn draft_of(text: Str) -> Draft {
   chars = clean(text)
   var draft = Draft.new(chars.filter(char => char is not '[' | ']')), position = 0
@@ -27,4 +30,8 @@ pub fn marked(draft: Draft) -> Text {
   }
 
   text
+}
+
+pub fn locked_words(draft: Draft) -> List<Text> {
+  marked(draft).split_in(ascii_set(" .,")).filter(word => word.has('[')).map(word => "{word}")
 }

@@ -1,5 +1,5 @@
 import ./letters { clean, text_of }
-import ./plain { SmallLetter, SmallWords, fewest_words, lexicon_of, spelled, without }
+import ./plain { Remainder, SmallLetter, SmallWords, fewest_words, lexicon_of, spelled, without }
 
 fn picker_for(pool: Str, list: Str, effort: Int = max_effort) -> Picker {
   Picker.new(Supply.of(clean(pool), []), Frozen.of(Lexicon.parse(list)), effort: effort)
@@ -69,8 +69,6 @@ test "a promised ending is listed with no search, if its letters are left and it
 
   expect picker.has_given_up() and picker.listed() == "my rod riot"
 }
-
-type Remainder = List<SmallLetter> where 1 <= it.size <= 7
 
 // Each key types a letter, or else erases one.
 type Keys = List<SmallLetter?> where it.size <= 4

@@ -32,6 +32,7 @@ const alphabet = ['a', 't', 'z', 'ρ']
 pub type SmallLetter = Int where 0 <= it < 4
 pub type SmallWord = List<SmallLetter> where 1 <= it.size <= 3
 pub type SmallWords = List<SmallWord> where it.size <= 6
+pub type Remainder = List<SmallLetter> where 1 <= it.size <= 7
 
 pub fn spelled(word: [SmallLetter]) -> List<Char> { word.map(letter => alphabet[letter]) }
 

@@ -1,7 +1,7 @@
 // A Session runs the view with no terminal.
 import extra/tui
 import extra/tui { Frame, Style }
-import ./fixtures { marked }
+import ./fixtures { marked, orchard }
 import ./letters { clean, text_of }
 import ./lexicon { Lexicon }
 import ./suggestion { Kind }
@@ -822,7 +822,6 @@ test "a Ctrl-F that's refused leaves a preview as it was" {
   expect previewed(player.press("z di\t{pick}")).trim() == "dirty"
 }
 
-const orchard = "Nine plain apples and one useful orange"
 const fruit = "apple pear useful orange"
 
 test "a completion previews its article's n, and one undo takes back both" {

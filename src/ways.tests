@@ -1,5 +1,5 @@
 import ./letters { clean }
-import ./plain { SmallLetter, SmallWords, fewest_words, lexicon_of, spelled, without }
+import ./plain { Remainder, SmallLetter, SmallWords, fewest_words, lexicon_of, spelled, without }
 
 const plenty = 100_000_000
 
@@ -55,8 +55,6 @@ test "a word that's typed in full is searched for before the words that begin wi
   list = "abcdefghijklmnopqrstuvw".char_list().map(letter => "z{letter} {letter}").join(" ") + " z"
   expect found("zabcdefghijklmnopqrstuvw", list, "z", 6_000).any(way => way.starts_with("z: "))
 }
-
-type Remainder = List<SmallLetter> where 1 <= it.size <= 7
 
 test "it agrees with a plain search, unless it says that it gave up" (
   remainder: Remainder,
