@@ -1,15 +1,10 @@
 #!/usr/bin/env python3
 """Runs the built program, $PROGRAM, on a 400,000-word list and on a 50,000-letter passage."""
-import fcntl
-import os
-import pty
 import random
-import select
-import struct
-import subprocess
-import termios
 import time
 from collections import Counter
+
+from terminals import PROGRAM, Terminal
 
 ENGLISH = "eeeeeeeeeeeetttttttttaaaaaaaaoooooooiiiiiiinnnnnnnsssssshhhhhrrrrrrddddllllcccuuummwwffggyyppbvkjxqz"
 LAST_LETTERS = "andthatistheonlyreason"
@@ -24,44 +19,35 @@ def letters(text):
     return Counter(char for char in text.lower() if char.isalpha())
 
 
-def read_until(keyboard, text, label):
-    """Returns the output up to `text`, or to the end if that's None."""
-    output, start = b"", time.monotonic()
-    while text is None or text.encode() not in output:
-        assert select.select([keyboard], [], [], 30)[0], f"no {label} in {output[-2000:]}"
-        try:
-            chunk = os.read(keyboard, 65536)
-        except OSError:  # On Linux, this is how a read says that the program has ended.
-            chunk = b""
-        if not chunk:
-            assert text is None, f"it ended before {label}: {output[-2000:]}"
-            break
-        output += chunk
+def time_until(terminal, text, label):
+    """Reads the output as Terminal.read_until does, and prints how long that took."""
+    start = time.monotonic()
+    output = terminal.read_until(text)
     print(f"  {label}: {time.monotonic() - start:.2f} s")
     return output
 
 
-def take_an_ending(keyboard):
-    os.write(keyboard, b"\t\x1b[C\r")
-    read_until(keyboard, "A perfect anagram", "ending")
+def take_an_ending(terminal):
+    terminal.press("\t\x1b[C\r")
+    time_until(terminal, "A perfect anagram", "ending")
 
 
-def pick_an_ending(keyboard):
+def pick_an_ending(terminal):
     """Undoes the ending, strikes the picker's first word, and builds another from a later row."""
-    os.write(keyboard, b"\x1a\x06")
-    read_until(keyboard, "Picker", "picker")
-    os.write(keyboard, b"\x18")
-    read_until(keyboard, "is struck", "strike")
-    os.write(keyboard, b"\x12")
-    read_until(keyboard, "is restored", "restore")
-    os.write(keyboard, b"\x1b[6~" * 20 + b"\r" * len(LAST_LETTERS))
-    read_until(keyboard, "A perfect anagram", "picked ending")
+    terminal.press("\x1a\x06")
+    time_until(terminal, "Picker", "picker")
+    terminal.press("\x18")
+    time_until(terminal, "is struck", "strike")
+    terminal.press("\x12")
+    time_until(terminal, "is restored", "restore")
+    terminal.press("\x1b[6~" * 20 + "\r" * len(LAST_LETTERS))
+    time_until(terminal, "A perfect anagram", "picked ending")
 
 
-def complete_after_an_article(keyboard):
-    os.write(keyboard, b"a o\t")
-    read_until(keyboard, "preview", "completion")
-    os.write(keyboard, b"\r")
+def complete_after_an_article(terminal):
+    terminal.press("a o\t")
+    time_until(terminal, "preview", "completion")
+    terminal.press("\r")
 
 
 def play(word_count, steps):
@@ -72,21 +58,18 @@ def play(word_count, steps):
     with open("passage.txt", "w") as file:
         file.write(original)
 
-    keyboard, terminal = pty.openpty()
-    fcntl.ioctl(terminal, termios.TIOCSWINSZ, struct.pack("4H", 24, 80, 0, 0))
-    command = [os.environ["PROGRAM"], "--words", "words.txt", "passage.txt"]
-    program = subprocess.Popen(command, stdin=terminal, stdout=terminal)
-    os.close(terminal)
+    terminal = Terminal()
+    program = terminal.start([PROGRAM, "--words", "words.txt", "passage.txt"])
+    terminal.release_device()
     try:
-        read_until(keyboard, "Your passage", "start")
-        with open(os.dup(keyboard), "w") as keys:
-            keys.write(f"\x1b[200~{written} \x1b[201~")
-        read_until(keyboard, "Searching", "paste")
-        read_until(keyboard, "→", "search")
+        time_until(terminal, "Your passage", "start")
+        terminal.paste(f"{written} ")
+        time_until(terminal, "Searching", "paste")
+        time_until(terminal, "→", "search")
         for step in steps:
-            step(keyboard)
-        os.write(keyboard, b"\x11")
-        printed = read_until(keyboard, None, "quit").decode()
+            step(terminal)
+        terminal.press("\x11")
+        printed = time_until(terminal, None, "quit").decode()
         assert program.wait() == 0
     finally:
         program.kill()

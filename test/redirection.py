@@ -1,31 +1,23 @@
 #!/usr/bin/env python3
 """Runs the built program, $PROGRAM, on a terminal with each kind of input and output redirected."""
-import fcntl
-import os
-import pty
 import subprocess
-import termios
+
+from terminals import TIME_LIMIT, Terminal
 
 BAD_INPUT = "input can't be a pipe or a file; give the passage's file as an argument, or paste it"
 NO_TERMINAL = "can't use the terminal: there's no terminal to read keys from or to draw on"
 
 
 def expect_refusal(command, message):
-    keyboard, terminal = pty.openpty()
-    ended = subprocess.run(
-        command.replace("anagrams", '"$PROGRAM"'),
-        shell=True,
-        stdin=terminal,
-        stdout=terminal,
-        stderr=subprocess.PIPE,
-        text=True,
-        timeout=30,
-        start_new_session=True,
-        preexec_fn=lambda: fcntl.ioctl(0, termios.TIOCSCTTY, 0),
-    )
-    os.close(terminal)
-    os.close(keyboard)
-    assert (ended.returncode, ended.stderr) == (1, f"anagrams: {message}\n"), ended
+    terminal = Terminal()
+    line = command.replace("anagrams", '"$PROGRAM"')
+    shell = terminal.start(line, shell=True, stderr=subprocess.PIPE, text=True)
+    try:
+        _, errors = shell.communicate(timeout=TIME_LIMIT)
+    finally:
+        shell.kill()
+        terminal.close()
+    assert (shell.returncode, errors) == (1, f"anagrams: {message}\n"), (command, errors)
 
 
 with open("passage.txt", "w") as file:

@@ -1,51 +1,29 @@
 #!/usr/bin/env python3
 """Closes and stalls the real terminals of the built program, $PROGRAM, and reads what it rescues."""
-import fcntl
 import os
-import pty
-import select
 import signal
-import struct
-import subprocess
 import tempfile
 import termios
 import time
 from itertools import combinations
 from pathlib import Path
 
+from terminals import PROGRAM, Terminal
+
 LONG_PASSAGE = "Zzz " + "dirty room " * 6_000 + "é"
 
 
-class Window:
+class Window(Terminal):
     """The program on a terminal of its own, with a passage that ends in é pasted into it."""
 
     def __init__(self, home, passage, size=(24, 80), original="Dormitory", arguments=()):
-        self.keyboard, self.terminal = pty.openpty()
-        fcntl.ioctl(self.terminal, termios.TIOCSWINSZ, struct.pack("4H", *size, 0, 0))
-        self.program = subprocess.Popen(
-            [os.environ["PROGRAM"], *arguments],
-            stdin=self.terminal,
-            stdout=self.terminal,
-            stderr=self.terminal,
-            env={"HOME": str(home), "TERM": "xterm"},
-            start_new_session=True,
-            preexec_fn=lambda: fcntl.ioctl(0, termios.TIOCSCTTY, 0),
-        )
+        super().__init__(size)
+        settings = {"HOME": str(home), "TERM": "xterm"}
+        self.program = self.start([PROGRAM, *arguments], stderr=self.device, env=settings)
         self.read_until("sample")
-        os.write(self.keyboard, f"{original}\r".encode())
+        self.press(f"{original}\r")
         self.read_until("redo")
-        with open(os.dup(self.keyboard), "w", encoding="utf-8") as keys:
-            keys.write(f"\x1b[200~{passage}\x1b[201~")
-
-    def read_until(self, text):
-        output = b""
-        while text.encode() not in output:
-            assert select.select([self.keyboard], [], [], 30)[0], f"no {text} in {output[-2000:]}"
-            output += os.read(self.keyboard, 1024)
-
-    def close(self):
-        os.close(self.terminal)
-        os.close(self.keyboard)
+        self.paste(passage)
 
 
 def rescued(home):
@@ -72,9 +50,9 @@ def stop_while_stalled(passage, last_read, keys=""):
     """The terminal takes no more output, as when a connection has dropped without a word."""
     home = Path(tempfile.mkdtemp(dir=os.getcwd()))
     window = Window(home, passage, size=(300, 400))
-    window.read_until(last_read)
-    termios.tcflow(window.terminal, termios.TCOOFF)
-    os.write(window.keyboard, keys.encode())
+    window.read_until(last_read, chunk_size=1024)  # This leaves most of a large frame unread.
+    termios.tcflow(window.device, termios.TCOOFF)
+    window.press(keys)
     time.sleep(0.3)
     window.program.terminate()
     while not rescued(home) and window.program.poll() is None:
@@ -92,7 +70,7 @@ def close_while_searching():
     (home / "words.txt").write_text(" ".join(map("".join, combinations(alphabet, 3))))
     window = Window(home, "é", original=f"e{alphabet}", arguments=["--words", home / "words.txt"])
     window.read_until("é")
-    os.write(window.keyboard, b"\x06" + b"a\x7f" * 100)
+    window.press("\x06" + "a\x7f" * 100)
     time.sleep(0.3)
     window.close()
     assert window.program.wait(30) == -signal.SIGHUP
