@@ -4,23 +4,12 @@ import extra/tui { Frame, Style }
 import ./fixtures { marked, orchard }
 import ./letters { clean, text_of }
 import ./lexicon { Lexicon }
+import ./screens/keyboard {
+  alt_b, backspace, ctrl_left, ctrl_right, down, edit_original, enter, erase_letter, erase_word,
+  escape, f1, go_to_start, home, interrupt, left, lock, new_line, page_down, page_up, pasted, pick,
+  quit, redo, restore, right, shift_tab, strike, tab, undo, up,
+}
 import ./suggestion { Kind }
-
-const up = "\x1b[A"
-const down = "\x1b[B"
-const left = "\x1b[D"
-const right = "\x1b[C"
-const page_up = "\x1b[5~"
-const page_down = "\x1b[6~"
-const escape = "\x1b"
-const lock = "\x0b"
-const edit_original = "\x0f"
-const undo = "\x1a"
-const redo = "\x19"
-const backspace = "\x7f"
-const strike = "\x18"
-const restore = "\x12"
-const pick = "\x06"
 
 type Player { screen: Screen, session: ui.Session }
 
@@ -51,19 +40,19 @@ fn styled_below(frame: Frame, title: Str, style: Style) -> Text {
 
 test "a pasted passage becomes the original at Enter" {
   var player = Player.new("")
-  expect player.press("\x1b[200~Two\r\nlines\x1b[201~").text().contains(" Two\n lines")
+  expect player.press(pasted("Two\r\nlines")).text().contains(" Two\n lines")
   expect player.screen.app.stage == :pasting
-  expect player.press("\r").text().contains("Your passage")
+  expect player.press(enter).text().contains("Your passage")
 }
 
 test "an original without letters is refused" {
   var player = Player.new("")
-  expect player.press("42!\r").text().contains("needs at least one letter")
+  expect player.press("42!{enter}").text().contains("needs at least one letter")
 }
 
 test "Tab fills an empty original with a sample" {
   var player = Player.new("")
-  expect player.press("\t").text().contains("a truth universally")
+  expect player.press(tab).text().contains("a truth universally")
 }
 
 test "used letters fade from the original, and come back when they're erased" {
@@ -204,7 +193,7 @@ test "only a suggestion that finishes has a star, and the others are marked by t
 test "the chosen suggestion is highlighted, even if its column has one row" {
   var player = Player.new("Dormitory", (80, each(12, 24)))
   for _ in 0..5 {
-    frame = player.press("\t")
+    frame = player.press(tab)
     expect ui.highlighted_text(frame).trim() == player.screen.app.chosen()?.label
   }
 }
@@ -212,10 +201,10 @@ test "the chosen suggestion is highlighted, even if its column has one row" {
 test "Tab previews a completion, Enter takes it and undo takes it back" {
   var player = Player.new("Dormitory")
   expect player.press("dir").text().contains("dirty")
-  frame = player.press("\t")
+  frame = player.press(tab)
   expect styled_below(frame, "Your passage", theme.proposed).trim() == "dirty"
   expect frame.text().contains("4 of 9") and player.written() == "dir"
-  _ = player.press("\r")
+  _ = player.press(enter)
   expect player.written() == "dirty "
   _ = player.press(undo)
   expect player.written() == "dir"
@@ -223,7 +212,7 @@ test "Tab previews a completion, Enter takes it and undo takes it back" {
 
 test "a preview fades the letters that it would use, and Esc brings them back" {
   var player = Player.new("Dormitory")
-  preview = player.press("dir\t")
+  preview = player.press("dir{tab}")
   expect styled_below(preview, "Original", theme.strong) == "omor"
   expect preview.text().contains("  d  i  m  o  r  t  y\n  0  0  1  2  1  0  0\n")
   expect styled_below(player.press(escape), "Original", theme.strong) == "omtory"
@@ -231,21 +220,21 @@ test "a preview fades the letters that it would use, and Esc brings them back" {
 
 test "Esc or more typing leaves a suggestion untaken" {
   var player = Player.new("Dormitory")
-  _ = player.press("dir\t" + each(escape, "t{backspace}"))
-  _ = player.press("\r")
+  _ = player.press("dir{tab}" + each(escape, "t{backspace}"))
+  _ = player.press(enter)
   expect player.written() == "dir\n"
 }
 
 test "Tab says so if there's nothing to suggest" {
   var player = Player.new("Dormitory" + "x".repeat(30))
-  expect player.press("x\t").text().contains("There are no suggestions")
+  expect player.press("x{tab}").text().contains("There are no suggestions")
 }
 
 test "endings appear when the typing pauses, and one finishes the anagram" {
   var player = Player.new("Dormitory")
   expect player.press("moor").text().contains("Searching…")
   expect player.pause().text().contains("★ dirty")
-  expect player.press("\t\r").text().contains("A perfect anagram")
+  expect player.press("{tab}{enter}").text().contains("A perfect anagram")
   expect player.written() == "moor dirty"
 }
 
@@ -263,7 +252,7 @@ test "the search waits until there has been no key for a fifth of a second" {
 
 test "Tab doesn't wait for the pause, and an edit takes the endings away" {
   var player = Player.new("Dormitory")
-  preview = player.press("moor\t").text()
+  preview = player.press("moor{tab}").text()
   expect preview.contains("★ dirty") and not preview.contains("A perfect anagram")
   overdrawn = player.press("z").text()
   expect not overdrawn.contains("★ dirty") and overdrawn.contains("None while you're overdrawn")
@@ -274,9 +263,9 @@ test "a swap is offered when no ending fits, unless the word is locked" {
   _ = player.press("dirt moor")
   frame = player.pause().text()
   expect frame.contains("None in your word list") and frame.contains("★ dirt → dirty")
-  _ = player.press("\x01{lock}")
+  _ = player.press("{go_to_start}{lock}")
   expect not player.pause().text().contains("dirt →")
-  expect player.press("{lock}\t\r").text().contains("A perfect anagram")
+  expect player.press("{lock}{tab}{enter}").text().contains("A perfect anagram")
   expect player.written() == "dirty moor"
 }
 
@@ -310,7 +299,7 @@ test "an ending search that gives up says so" {
 
 test "Right moves the choice to the next column" {
   var player = Player.new("Dormitory")
-  _ = player.press("moor \t")
+  _ = player.press("moor {tab}")
   expect player.screen.app.chosen()?.kind == :completion
   _ = player.press(right)
   expect player.screen.app.chosen()?.kind == :ending
@@ -318,27 +307,27 @@ test "Right moves the choice to the next column" {
 
 test "the original can be corrected without losing the new passage" {
   var player = Player.new("Dormitor")
-  frame = player.press("dirty{edit_original}y\r")
+  frame = player.press("dirty{edit_original}y{enter}")
   expect player.written() == "dirty" and styled_below(frame, "Your passage", theme.overdrawn) == ""
 }
 
 test "Up and Down move the cursor by rows" {
   var player = Player.new("Dormitory")
-  _ = player.press("abc\rd{up}X{down}Y")
+  _ = player.press("abc{enter}d{up}X{down}Y")
   expect player.written() == "aXbc\ndY"
 }
 
 test "Down doesn't come between a letter and its mark at the end of a row" {
   var player = Player.new("Dormitory", (20, 24))
   (first, marked_e) = ("a".repeat(17), "e\u{332}")
-  _ = player.press("{first}\r{marked_e.repeat(20)}\x01\x1b[1;5C{down}X")
+  _ = player.press("{first}{enter}{marked_e.repeat(20)}{go_to_start}{ctrl_right}{down}X")
   expect player.written() == "{first}\n{marked_e.repeat(16)}X{marked_e.repeat(4)}"
 }
 
 test "a long original scrolls, and a long draft follows the cursor" {
   var player = Player.new("first\n" + "line\n".repeat(30) + "last")
   expect player.press("").text().contains("first")
-  frame = player.press(page_down.repeat(40) + "x\r".repeat(30) + "zed").text()
+  frame = player.press(page_down.repeat(40) + "x{enter}".repeat(30) + "zed").text()
   expect frame.contains("last") and frame.contains("zed") and not frame.contains("first")
   expect player.press(page_up.repeat(40)).text().contains("first")
 }
@@ -358,18 +347,18 @@ table Stroke   | keys: Str {
   surplus      | "z"
   accented     | "É,"
   erase        | backspace
-  erase_word   | "\x17"
-  go_back      | "\x1b[1;5D"
+  erase_word   | erase_word
+  go_back      | ctrl_left
   toggle_lock  | lock
   take_back    | undo
-  preview      | "\t"
-  preview_last | "\x1b[Z"
-  take_first   | "\t\r"
+  preview      | tab
+  preview_last | shift_tab
+  take_first   | "{tab}{enter}"
   cancel       | escape
-  add_a_letter | "\x0fe\r"
+  add_a_letter | "{edit_original}e{enter}"
   open_picker  | pick
-  pick_first   | "\x06\r"
-  pick_last    | "\x06\x1b[6~ "
+  pick_first   | "{pick}{enter}"
+  pick_last    | "{pick}{page_down} "
   strike_out   | strike
   bring_back   | restore
 }
@@ -473,8 +462,8 @@ test "any events can be drawn at any size, and leave her writing and overdraft i
 
 test "she sees her writing and her overdraft at every height, with or without a notice" {
   var player = Player.new("", (each(20, 40, 60, 80), each(2..=26)))
-  expect cursor_row(player.press("\t"))?.contains("wife.") == true
-  for keys in ["\rit is it is zzz", "{lock}{backspace}"] {
+  expect cursor_row(player.press(tab))?.contains("wife.") == true
+  for keys in ["{enter}it is it is zzz", "{lock}{backspace}"] {
     frame = player.press(keys)
     expect cursor_row(frame)?.trim() == "it is it is zzz"
     expect frame.text().contains("Overdrawn: z×3")
@@ -484,7 +473,7 @@ test "she sees her writing and her overdraft at every height, with or without a 
 test "a shorter terminal leaves out the counts, then the headings, then the gauges" {
   rows = each(2..=24)
   var player = Player.new("", (80, rows))
-  frame = player.press("\t\rit").text()
+  frame = player.press("{tab}{enter}it").text()
   expect frame.contains("It is a truth") == (rows >= 3)
   expect frame.contains("^Q quit") == (rows >= 4)
   expect frame.contains("None fit here") == (rows >= 5)
@@ -513,7 +502,7 @@ fn Player.offered(self, kind: Kind) -> List<Text> {
 
 test "a struck completion is no longer suggested, though she can type it" {
   var player = Player.new("Dormitory", list: short_list)
-  expect player.press("dirty \t").text().contains("dirty room")
+  expect player.press("dirty {tab}").text().contains("dirty room")
   frame = player.press(strike).text()
   expect frame.contains("“room” is struck") and not frame.contains("preview")
   expect player.written() == "dirty "
@@ -526,7 +515,7 @@ test "a struck completion is no longer suggested, though she can type it" {
 
 test "a struck word is neither a swap nor in a swap's closing phrase, until it's restored" {
   var player = Player.new("Dormitory", list: "dirty room")
-  _ = player.press(each("di", "ro") + "\t{strike}{backspace}{backspace}dry")
+  _ = player.press(each("di", "ro") + "{tab}{strike}{backspace}{backspace}dry")
   _ = player.pause()
   expect not player.screen.app.suggestions.any(offer => offer.effect is :finishes)
   _ = player.press(restore)
@@ -536,9 +525,9 @@ test "a struck word is neither a swap nor in a swap's closing phrase, until it's
 
 test "a strike isn't an undo step, and outlasts correcting the original" {
   var player = Player.new("Dormitory", list: short_list)
-  _ = player.press("di\t{strike}{undo}")
+  _ = player.press("di{tab}{strike}{undo}")
   expect player.written() == ""
-  _ = player.press("di{edit_original}\r")
+  _ = player.press("di{edit_original}{enter}")
   expect player.offered(:completion).is_empty()
   expect player.press(restore).text().contains("“dirty” is restored")
   expect player.offered(:completion) == ["dirty"]
@@ -547,7 +536,7 @@ test "a strike isn't an undo step, and outlasts correcting the original" {
 
 test "with no word to strike, Ctrl-X says what it's for and changes nothing" {
   var player = Player.new("Dormitory", list: short_list)
-  _ = player.press("dirty " + each("", "\t{right}", "\x1b[Z", edit_original))
+  _ = player.press("dirty " + each("", "{tab}{right}", shift_tab, edit_original))
   before = (player.screen.app.suggestions, player.screen.app.choice)
   expect player.press(strike).text().contains("Ctrl-X strikes out")
   expect (player.screen.app.suggestions, player.screen.app.choice) == before
@@ -573,7 +562,7 @@ fn previewed(frame: Frame) -> Text { styled_below(frame, "Your passage", theme.p
 
 test "Ctrl-F lists each word of an ending in place of the suggestions and gauges, until Esc" {
   var player = Player.new("Dormitory", list: short_list)
-  frame = player.press(each("", "\t") + pick)
+  frame = player.press(each("", tab) + pick)
   expect picker_lines(frame) == [
     "Picker · 7 words", "dormitory", "room dirty", "dirty room", "moor dirty", "my rod riot",
     "rod my riot", "riot my rod",
@@ -588,7 +577,7 @@ test "Ctrl-F lists each word of an ending in place of the suggestions and gauges
 
 test "a word from the picker goes at the end, and leaves a lock alone" {
   var player = Player.new("Dormitory", list: short_list)
-  frame = player.press("dirty{lock}\x1b[H{pick}" + each("\r", " "))
+  frame = player.press("dirty{lock}{home}{pick}" + each(enter, " "))
   expect player.written() == "[dirty] room"
   expect picker_lines(frame).is_empty() and frame.text().contains("A perfect anagram")
   _ = player.press(undo)
@@ -600,8 +589,8 @@ test "Ctrl-F says why it can't open the picker" {
     ("Dormitory", "z", "while you're overdrawn"),
     ("Dormitory", "dirty room", "You've finished"),
     ("Dormitory", "dirty rooms", "while you're overdrawn"),
-    ("", "\t\r", "aren't near the end"),
-    ("", "\t\rz", "while you're overdrawn"),
+    ("", "{tab}{enter}", "aren't near the end"),
+    ("", "{tab}{enter}z", "while you're overdrawn"),
     ("a".repeat(25), "", "aren't near the end"),
   )
   var player = Player.new(original, list: short_list)
@@ -612,7 +601,7 @@ test "Ctrl-F says why it can't open the picker" {
 test "an empty picker says that her list has no ending, and Enter does nothing there" {
   (original, written) = each(("Dormitory", "dry"), ("a".repeat(25), "a"))
   var player = Player.new(original, list: short_list)
-  frame = player.press("{written}{pick}{down}{page_down}\r ")
+  frame = player.press("{written}{pick}{down}{page_down}{enter} ")
   expect picker_lines(frame) == ["Picker · 0 words"] and player.written() == written
   expect frame.text().contains("Your word list has no ending")
 }
@@ -639,19 +628,8 @@ test "the picker pages through all its rows at any height, and leaves the origin
 fn runs_of_a(longest: Size) -> Text { List.filled_by(longest, at => "a".repeat(at + 1)).join(" ") }
 
 test "any other key or paste closes the picker, and then acts as usual" {
-  keys = each(
-    ",",
-    "1",
-    "\t",
-    right,
-    lock,
-    "\x17",
-    "\n",
-    "\x1bOP",
-    "\x1bb",
-    "\x1b[200~ro\x1b[201~",
-    edit_original,
-  )
+  keys =
+    each(",", "1", tab, right, lock, erase_word, new_line, f1, alt_b, pasted("ro"), edit_original)
   var player = Player.new("Dormitory", list: short_list)
   var other = Player.new("Dormitory", list: short_list)
   expect player.press("dirty{pick}{down}{keys}").text() == other.press("dirty{keys}").text()
@@ -660,14 +638,14 @@ test "any other key or paste closes the picker, and then acts as usual" {
 
 test "she builds an ending word by word, with undo, redo and a comma of her own" {
   var player = Player.new("Dormitory", list: short_list)
-  expect listed(player.press("{pick}ri\r")) == "my rod" and player.written() == "Riot"
+  expect listed(player.press("{pick}ri{enter}")) == "my rod" and player.written() == "Riot"
   expect listed(player.press("{down} ")) == "my" and player.written() == "Riot rod"
   undone = player.press("m{undo}")
   expect listed(undone) == "my rod" and previewed(undone) == " my" and player.written() == "Riot"
   expect listed(player.press("r{redo}")) == "my" and player.written() == "Riot rod"
   expect picker_lines(player.press(",")).is_empty() and player.written() == "Riot rod,"
 
-  finished = player.press("{pick}\r")
+  finished = player.press("{pick}{enter}")
   expect player.written() == "Riot rod, my" and picker_lines(finished).is_empty()
   expect finished.text().contains("A perfect anagram")
 }
@@ -677,11 +655,11 @@ test "what she types shows in the heading and narrows the rows, and Backspace er
   expect picker_lines(player.press("1{pick}"))
     == ["Picker · 3 words", "noon noon", "no noon no", "on noon no"]
   expect picker_lines(player.press("NO")) == ["Picker: NO · 2 words", "no noon no", "noon noon"]
-  frame = player.press("x\r")
+  frame = player.press("x{enter}")
   expect picker_lines(frame) == ["Picker: NOx · 0 words"]
   expect frame.text().contains("no ending with a word that begins this way")
 
-  erase = each(backspace, "\x08")
+  erase = each(backspace, erase_letter)
   expect listed(player.press(erase)) == "no noon"
   expect listed(player.press(erase.repeat(5))) == "noon no on" and player.written() == "1"
 }
@@ -723,13 +701,13 @@ test "the built-in list has 1,024 next words for the sample passage" {
   written = "A wise woman knows that no gentleman of good fortune is safe until a lady gives up his"
   var player = Player.new("")
   player.screen.app = App.new([], Lexicon.starter())
-  frame = player.press("\t\r\x1b[200~{written}\x1b[201~{pick}")
+  frame = player.press("{tab}{enter}{pasted(written)}{pick}")
   expect picker_lines(frame)[0] == "Picker · 1,024 words"
     and listed(frame).starts_with("an in and ")
   rows = player.screen.app.picker?.rows else panic("the picker is open")
   expect rows.map(row => row.rest.size) == List.filled(841, 3) + List.filled(183, 4)
 
-  next = player.press("title\r")
+  next = player.press("title{enter}")
   expect player.written() == "{written} title" and picker_lines(next)[0] == "Picker · 566 words"
   expect listed(next).starts_with("bat raft decision ")
 }
@@ -743,7 +721,7 @@ test "a word that's struck in the picker is gone from its rows, the endings and 
   _ = player.press(escape)
   _ = player.pause()
   expect player.offered(:ending) == ["dormitory", "my rod riot"]
-  for keys in ["di", "{edit_original}\r"] {
+  for keys in ["di", "{edit_original}{enter}"] {
     expect first_offers(player.press(keys)).starts_with("None fit here.")
   }
 
@@ -767,15 +745,15 @@ test "striking and restoring keep the picker open, with what she typed" {
   expect previewed(player.press("{down}{restore}")) == "Room"
 }
 
-test "the key help gives the new keys, on one row of an ordinary terminal" {
-  (keys, expected) = each(("", "^F"), ("\t", each("^X", "^R")), (pick, each("^X", "^R", "Esc")))
+test "the key help gives the keys for picking and striking, on one row of an ordinary terminal" {
+  (keys, expected) = each(("", "^F"), (tab, each("^X", "^R")), (pick, each("^X", "^R", "Esc")))
   var player = Player.new("Dormitory")
   expect player.press(keys).text().lines()[23].contains(expected)
   expect footer_rows(player.screen.app, 78).size == 1
 }
 
 test "an Esc that's typed ahead in the picker doesn't swallow the next key" {
-  next = each("di", "D", " ", "\r", "\t", "\x1b[Z", up, escape, pick, undo, strike)
+  next = each("di", "D", " ", enter, tab, shift_tab, up, escape, pick, undo, strike)
   var hasty = Player.new("Dormitory"), slow = Player.new("Dormitory")
   for keys in ["my", pick, escape] { _ = slow.press(keys) }
   expect hasty.press("my{pick}{escape}{next}").text() == slow.press(next).text()
@@ -783,7 +761,7 @@ test "an Esc that's typed ahead in the picker doesn't swallow the next key" {
 
 test "Ctrl-Q and Ctrl-C quit from the picker, even right behind an Esc" {
   var player = Player.new("Dormitory")
-  _ = player.press(pick + each("", escape) + each("\x11", "\x03"))
+  _ = player.press(pick + each("", escape) + each(quit, interrupt))
   expect player.session.has_quit() and player.written() == ""
 }
 
@@ -819,7 +797,7 @@ test "keys typed ahead give what keys typed slowly do, even if the picker's sear
 
 test "a Ctrl-F that's refused leaves a preview as it was" {
   var player = Player.new("Dormitory", list: short_list)
-  expect previewed(player.press("z di\t{pick}")).trim() == "dirty"
+  expect previewed(player.press("z di{tab}{pick}")).trim() == "dirty"
 }
 
 const fruit = "apple pear useful orange"
@@ -828,7 +806,7 @@ test "a completion previews its article's n, and one undo takes back both" {
   var player = Player.new(orchard, list: fruit)
   expect ledger_count(player.press("Find a ap"), 'n') == 5
 
-  preview = player.press("\t")
+  preview = player.press(tab)
   expect cursor_row(preview)?.trim() == "Find an apple" and ledger_count(preview, 'n') == 4
   expect previewed(preview).trim() == "napple"
   expect player.offered(:completion) == ["apple"]
@@ -836,7 +814,7 @@ test "a completion previews its article's n, and one undo takes back both" {
   back = player.press(escape)
   expect cursor_row(back)?.trim() == "Find a ap" and ledger_count(back, 'n') == 5
   for (keys, expected) in [
-    ("\t\r", "Find an apple "),
+    ("{tab}{enter}", "Find an apple "),
     (undo, "Find a ap"),
     (redo, "Find an apple "),
   ] {
@@ -858,17 +836,17 @@ test "Tab and Enter turn a into an just where the completion needs it" {
     (fruit, "sofa ap", "sofa apple "),
     (fruit, "à ap", "à apple "),
     ("apple", "Find a ", "Find an apple "),
-    ("apple", "Find a\rap", "Find an\napple "),
+    ("apple", "Find a{enter}ap", "Find an\napple "),
     ("élan", "Find a e", "Find an élan "),
   )
   var player = Player.new(orchard, list: list)
-  _ = player.press("{typed}\t\r")
+  _ = player.press("{typed}{tab}{enter}")
   expect player.written() == expected
 }
 
 test "in the middle of her passage, the cursor ends up after the completion" {
   var player = Player.new(orchard, list: fruit)
-  _ = player.press("Find a or peel" + "\x1b[D".repeat(5) + "\t\r")
+  _ = player.press("Find a or peel" + left.repeat(5) + "{tab}{enter}")
   expect player.written() == "Find an orange peel"
   _ = player.press("s")
   expect player.written() == "Find an oranges peel"
@@ -877,19 +855,19 @@ test "in the middle of her passage, the cursor ends up after the completion" {
 test "a completion that finishes with its article's n comes first, with a star" {
   var player = Player.new("an oak", list: "ok oak")
   expect first_offers(player.press("a o")).starts_with("★ oak")
-  expect player.press("\t\r").text().contains("A perfect anagram")
+  expect player.press("{tab}{enter}").text().contains("A perfect anagram")
   expect player.written() == "an oak "
 }
 
 test "Ctrl-X strikes a completion's word, and leaves its article as she wrote it" {
   var player = Player.new(orchard, list: "apple an")
-  expect player.press("Find a ap\t{strike}").text().contains("“apple” is struck")
+  expect player.press("Find a ap{tab}{strike}").text().contains("“apple” is struck")
   expect player.written() == "Find a ap" and player.offered(:completion).is_empty()
 }
 
 test "typing and pasting don't adjust an article" {
   var player = Player.new(orchard, list: fruit)
-  _ = player.press(each("a apple ", "a \x1b[200~apple \x1b[201~"))
+  _ = player.press(each("a apple ", "a " + pasted("apple ")))
   expect player.written() == "a apple "
 }
 
@@ -904,14 +882,14 @@ test "an ending or a swap doesn't adjust an article" {
 
 test "the picker doesn't adjust an article, which would spend a letter of the ending" {
   var player = Player.new("eel on a", list: "eel no")
-  expect listed(player.press("a {pick}\r")) == "no"
+  expect listed(player.press("a {pick}{enter}")) == "no"
   expect player.written() == "a eel"
 }
 
 // Writes "Zebras run." among twelve lines that are each "hm", with this many of them above it.
 fn player_with_zebras(above: Size, size: (Int, Int)) -> Player {
   var player = Player.new("zebra run cats" + " hm".repeat(12), size, "zebra cats")
-  _ = player.press("hm\r".repeat(above) + "Zebras run." + "\rhm".repeat(12 - above))
+  _ = player.press("hm{enter}".repeat(above) + "Zebras run." + "{enter}hm".repeat(12 - above))
   player
 }
 
@@ -923,7 +901,7 @@ fn marked_as_new(frame: Frame) -> Text {
 
 test "a swap's preview shows a word that's far above, and then the view follows her cursor" {
   var player = player_with_zebras(0, each((80, 24), (20, 2)))
-  preview = player.press("\t")
+  preview = player.press(tab)
   expect player.screen.app.chosen()?.label == "Zebras → Zebra, then cats"
   expect preview.text().lines().has(" Zebra run.") and marked_as_new(preview) == "Zebra"
 
@@ -931,14 +909,14 @@ test "a swap's preview shows a word that's far above, and then the view follows 
   expect cursor_row(back) == " hm" and back.cursor?.0 == 3
   expect not back.text().lines().has(" Zebras run.")
 
-  taken = player.press("\t\r")
+  taken = player.press("{tab}{enter}")
   expect player.written() == "Zebra run." + "\nhm".repeat(12) + " cats"
   expect cursor_row(taken) == " hm cats"
 }
 
 test "a swap's preview shows its closing phrase too, if both fit" {
   var player = player_with_zebras(6, (80, 24))
-  preview = player.press("\t")
+  preview = player.press(tab)
   expect section(preview, "Your passage").size == 8
   expect preview.text().lines().has(" Zebra run.") and cursor_row(preview) == " hm cats"
 }
@@ -975,7 +953,7 @@ test "on any terminal, a swap shows its whole word, and its closing phrase if th
   list = "{"a".repeat(word)} {"b".repeat(closing)}"
   var player = Player.new(list, (columns, 100), list)
   (before, after) = (above.map(part => part.text).join(""), below.map(part => part.text).join(""))
-  whole = player.press("\x1b[200~{before}z{after}#\x1b[201~\x1b[Z")
+  whole = player.press(pasted("{before}z{after}#") + shift_tab)
   label = copy (player.screen.app.chosen()?.label else panic("the z can be swapped"))
   new_word = label.trim_prefix("z → ").cut(',').0
 
@@ -993,13 +971,13 @@ test "on any terminal, a swap shows its whole word, and its closing phrase if th
     expect frame.cursor is none
   }
 
-  player.expect_writing_in(player.press(each(escape, "\r")))
+  player.expect_writing_in(player.press(each(escape, enter)))
 }
 
 test "a swapped word that's longer than a row is shown whole, or else from its start" {
   (rows, shown) = each((2, 17), (24, 20))
   var player = Player.new("a".repeat(20), (20, rows), "a".repeat(20))
-  frame = player.press("#\r".repeat(9) + "z" + "\r#".repeat(9) + "\x1b[Z")
+  frame = player.press("#{enter}".repeat(9) + "z" + "{enter}#".repeat(9) + shift_tab)
   expect marked_as_new(frame) == "a".repeat(shown)
 }
 
@@ -1012,7 +990,7 @@ test "an unpaired straight quote doesn't spoil the spacing at a later one" {
     ("Dormitory dirty", "\"Dirty.\n\n\"Dirty.\"", " Room"),
   )
   var player = Player.new(original, list: "room")
-  _ = player.press("\x1b[200~{written}\x1b[201~{pick}\r")
+  _ = player.press(pasted(written) + pick + enter)
   expect player.written() == written + added
 }
 
@@ -1027,15 +1005,14 @@ fn from_cursor(frame: Frame) -> Text {
 test "after any emoji, the cursor is on the letter that she'd type in front of" {
   emoji = each("👩‍👩‍👧", "👍🏽", "🤷‍♀️", "❤️‍🔥", "👍")
   var player = Player.new("Dormitory")
-  expect from_cursor(player.press("\x1b[200~{emoji} dirty room\x1b[201~" + left.repeat(4)))
-    == "room"
+  expect from_cursor(player.press(pasted("{emoji} dirty room") + left.repeat(4))) == "room"
   _ = player.press("X")
   expect player.written() == "{emoji} dirty Xroom"
 }
 
 test "Down goes by the columns that an emoji is drawn in" {
   var player = Player.new("Dormitory")
-  _ = player.press("\x1b[200~👍🏽 ab\n1234567\x1b[201~" + left.repeat(8) + "{down}X")
+  _ = player.press(pasted("👍🏽 ab\n1234567") + left.repeat(8) + "{down}X")
   expect player.written() == "👍🏽 ab\n12345X67"
 }
 
@@ -1108,7 +1085,7 @@ test "full rows of any emoji are drawn whole, and Up and Down go straight throug
 test "where an edit leaves the cursor inside an emoji, her next letter is drawn at the cursor" {
   (start, end) = each(("👍", "🏽"), ("🇳", "🇴"), ("❤", "\u{fe0f}"), ("👩‍👩\u{200d}", "👧"))
   var player = Player.new("Dormitory")
-  before = player.press("{end}\x01\x1b[200~{start}\x1b[201~")
+  before = player.press("{end}{go_to_start}{pasted(start)}")
   var after = player.press("X")
   after.cursor = before.cursor
   expect from_cursor(after) == "X{end}"
