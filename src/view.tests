@@ -1,15 +1,18 @@
 // A Session runs the view with no terminal.
-import extra/tui
 import extra/tui { Frame, Style }
 import ./fixtures { marked, orchard }
-import ./letters { clean, text_of }
+import ./letters { clean, letters_in, text_of }
 import ./lexicon { Lexicon }
+import ./suggestion { Kind }
 import ./screens/keyboard {
   alt_b, backspace, ctrl_left, ctrl_right, down, edit_original, enter, erase_letter, erase_word,
   escape, f1, go_to_start, home, interrupt, left, lock, new_line, page_down, page_up, pasted, pick,
   quit, redo, restore, right, shift_tab, strike, tab, undo, up,
 }
-import ./suggestion { Kind }
+import ./screens/reading {
+  copies, cursor_row, first_offers, ledger_count, listed, picker_lines, previewed, section,
+  styled_below,
+}
 
 type Player { screen: Screen, session: ui.Session }
 
@@ -31,12 +34,6 @@ fn Player.pause(edit self) -> Frame {
 }
 
 fn Player.written(self) -> Text { marked(@screen.app.rewrite.draft) }
-
-// Returns the text that has this style in the row below a heading.
-fn styled_below(frame: Frame, title: Str, style: Style) -> Text {
-  row = frame.text().lines().find_where(line => line.starts_with(" {title}")) else panic("no title")
-  frame.runs()[row + 1].filter(run => run.style == style).map(run => run.text).join("")
-}
 
 test "a pasted passage becomes the original at Enter" {
   var player = Player.new("")
@@ -269,13 +266,6 @@ test "a swap is offered when no ending fits, unless the word is locked" {
   expect player.written() == "dirty moor"
 }
 
-// Returns the first row of the suggestions, with one space between its words.
-fn first_offers(frame: Frame) -> Text {
-  lines = frame.text().lines().map(line => "{line}")
-  heading = lines.find_where(line => line.starts_with(" Words")) else panic("no title")
-  lines[heading + 1].words().list().join(" ")
-}
-
 test "a swap search that can't try everything says so, and one that can says there's none" {
   // With the 24 letters that are left, a word of 25 makes too large a pool.
   (size, expected) =
@@ -365,30 +355,6 @@ table Stroke   | keys: Str {
 
 type Strokes = List<Stroke> where it.size <= 12
 
-// Returns the rows from one heading up to the next.
-fn section(frame: Frame, title: Str) -> List<List<tui.Run>> {
-  lines = frame.text().lines().map(line => "{line}")
-  start = 1 + (lines.find_where(line => line.starts_with(" {title}")) else panic("no title"))
-  size = lines[start..].find_where(line => line.contains("──")) else panic("no next title")
-  copy frame.runs()[start..start + size]
-}
-
-// Counts a letter in the runs that have this style, or in all of them.
-fn copies(rows: [List<tui.Run>], letter: Char, style: Style? = none) -> Int {
-  runs = rows.flat_map(row => row.filter(run => style is none or is_like(run.style, style)))
-  text = runs.map(run => run.text).join("").replace("É", "e").lower_ascii()
-  text.char_list().count(char => char == letter)
-}
-
-// A locked word is underlined as well.
-fn is_like(shown: Style, style: Style?) -> Bool { Style { ..shown, underline: false } == style }
-
-fn ledger_count(frame: Frame, letter: Char) -> Int {
-  rows = section(frame, "Letters left").map(row => row.map(run => run.text).join(""))
-  at = rows[0].words().list().find("{letter}") else return 0
-  rows[1].words().list()[at].to_int() else panic("it isn't a count")
-}
-
 // This reads only the screen, as she would.
 test "the passages, the fading and the counts agree after any keys" (strokes: Strokes) {
   var player = Player.new("Dormitory")
@@ -415,13 +381,6 @@ test "the passages, the fading and the counts agree after any keys" (strokes: St
 
 type Side = Int where 0 <= it <= 100
 
-// Returns the text of the cursor's row, if the cursor is on the screen.
-fn cursor_row(frame: Frame) -> Text? {
-  (column, row) = try frame.cursor
-  if not (0 <= column < frame.columns) { return none }
-  (try frame.runs().get(row)).map(run => run.text).join("")
-}
-
 // The cursor is on the screen, on a row that has the part of her passage that it's in. While a swap
 // is previewed, its word counts as where she's writing, and the cursor may be out of view.
 fn Player.expect_writing_in(self, frame: Frame) {
@@ -429,8 +388,7 @@ fn Player.expect_writing_in(self, frame: Frame) {
   passage = if state.stage is :pasting { state.original.draft } else { state.shown_draft() }
   swapped = state.chosen()?.swapped_word()
   if swapped is some(word) {
-    expect marked_as_new(frame).char_list().first_items(word.end - word.start)
-      == passage.chars_in(word)
+    expect previewed(frame).char_list().first_items(word.end - word.start) == passage.chars_in(word)
     if frame.cursor is none { return }
   }
 
@@ -543,23 +501,6 @@ test "with no word to strike, Ctrl-X says what it's for and changes nothing" {
   expect player.press(restore).text().contains("no struck word to restore")
 }
 
-// Returns the picker's heading and then its rows, with one space between their words and no marks.
-fn picker_lines(frame: Frame) -> List<Text> {
-  lines = frame.text().lines().map(line => line.replace("─", "").words().list().join(" "))
-  heading = lines.find_where(line => line.starts_with("Picker")) else return []
-  rows = lines[heading + 1..].filter_map(line => {
-    "{try (line.strip_prefix("· ") else line.strip_prefix("★ "))}"
-  })
-
-  [lines[heading]] + rows
-}
-
-fn listed(frame: Frame) -> Text {
-  picker_lines(frame)[1..].map(line => line.cut(' ').0).join(" ")
-}
-
-fn previewed(frame: Frame) -> Text { styled_below(frame, "Your passage", theme.proposed) }
-
 test "Ctrl-F lists each word of an ending in place of the suggestions and gauges, until Esc" {
   var player = Player.new("Dormitory", list: short_list)
   frame = player.press(each("", tab) + pick)
@@ -567,6 +508,7 @@ test "Ctrl-F lists each word of an ending in place of the suggestions and gauges
     "Picker · 7 words", "dormitory", "room dirty", "dirty room", "moor dirty", "my rod riot",
     "rod my riot", "riot my rod",
   ]
+  expect styled_below(frame, "Your passage", theme.proposed) == "Dormitory"
   expect previewed(frame) == "Dormitory" and player.pause().text() == frame.text()
   expect not frame.text().contains("Vowels") and not frame.text().contains("Swaps")
   expect previewed(player.press(down)) == "Room"
@@ -893,17 +835,11 @@ fn player_with_zebras(above: Size, size: (Int, Int)) -> Player {
   player
 }
 
-// Returns all the text on the screen that's marked as new, from top to bottom.
-fn marked_as_new(frame: Frame) -> Text {
-  runs = frame.runs().flat_map(row => row.filter(run => run.style == theme.proposed))
-  runs.map(run => run.text).join("")
-}
-
 test "a swap's preview shows a word that's far above, and then the view follows her cursor" {
   var player = player_with_zebras(0, each((80, 24), (20, 2)))
   preview = player.press(tab)
   expect player.screen.app.chosen()?.label == "Zebras → Zebra, then cats"
-  expect preview.text().lines().has(" Zebra run.") and marked_as_new(preview) == "Zebra"
+  expect preview.text().lines().has(" Zebra run.") and previewed(preview) == "Zebra"
 
   back = player.press(escape)
   expect cursor_row(back) == " hm" and back.cursor?.0 == 3
@@ -959,12 +895,12 @@ test "on any terminal, a swap shows its whole word, and its closing phrase if th
 
   player.session.resize((columns, rows))
   frame = player.press("")
-  expect marked_as_new(frame).starts_with(new_word)
+  expect previewed(frame).starts_with(new_word)
 
   // The tall terminal shows how many rows there are from the word to the closing phrase.
   all_rows = rows_with_new_text(whole)
   if all_rows.size - (all_rows.find(true) else 0) <= rows_with_new_text(frame).size {
-    expect marked_as_new(frame) == marked_as_new(whole)
+    expect previewed(frame) == previewed(whole)
     expect cursor_row(frame) == cursor_row(whole)
   } else {
     // The end is out of view, and no other row is where her next letter would go.
@@ -978,7 +914,7 @@ test "a swapped word that's longer than a row is shown whole, or else from its s
   (rows, shown) = each((2, 17), (24, 20))
   var player = Player.new("a".repeat(20), (20, rows), "a".repeat(20))
   frame = player.press("#{enter}".repeat(9) + "z" + "{enter}#".repeat(9) + shift_tab)
-  expect marked_as_new(frame) == "a".repeat(shown)
+  expect previewed(frame) == "a".repeat(shown)
 }
 
 test "an unpaired straight quote doesn't spoil the spacing at a later one" {
