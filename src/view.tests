@@ -1,39 +1,19 @@
 // A Session runs the view with no terminal.
 import extra/tui { Frame, Style }
 import ./fixtures { marked, orchard }
-import ./letters { clean, letters_in, text_of }
+import ./letters { clean, text_of }
 import ./lexicon { Lexicon }
 import ./suggestion { Kind }
 import ./screens/keyboard {
-  alt_b, backspace, ctrl_left, ctrl_right, down, edit_original, enter, erase_letter, erase_word,
-  escape, f1, go_to_start, home, interrupt, left, lock, new_line, page_down, page_up, pasted, pick,
-  quit, redo, restore, right, shift_tab, strike, tab, undo, up,
+  alt_b, backspace, ctrl_right, down, edit_original, enter, erase_letter, erase_word, escape, f1,
+  go_to_start, home, interrupt, left, lock, new_line, page_down, page_up, pasted, pick, quit, redo,
+  restore, right, shift_tab, strike, tab, undo, up,
 }
+import ./screens/player { Player, Stroke, Strokes, short_list, word_list }
 import ./screens/reading {
   copies, cursor_row, first_offers, ledger_count, listed, picker_lines, previewed, section,
   styled_below,
 }
-
-type Player { screen: Screen, session: ui.Session }
-
-const word_list = "dirty dirt dry room rim moor my or to I riot trod"
-
-fn Player.new(original: Str, size: (Int, Int) = (80, 24), list: Str = word_list) -> Player {
-  words = Lexicon.parse(list)
-  Player { screen: Screen { app: App.new(clean(original), words) }, session: ui.Session.new(size) }
-}
-
-fn Player.press(edit self, typed: Str) -> Frame {
-  @session.send_keys(typed)
-  @session.render((edit provider) => with ui.View = edit provider { show(edit @screen) })
-}
-
-fn Player.pause(edit self) -> Frame {
-  @session.advance(1s)
-  @press("")
-}
-
-fn Player.written(self) -> Text { marked(@screen.app.rewrite.draft) }
 
 test "a pasted passage becomes the original at Enter" {
   var player = Player.new("")
@@ -330,31 +310,6 @@ test "a row of emoji doesn't push letters off the screen" {
   expect copies(section(frame, each("Original", "Your passage")), 'b') == 15
 }
 
-table Stroke   | keys: Str {
-  word         | "dirty "
-  prefix       | "ro"
-  other_word   | "Moor"
-  surplus      | "z"
-  accented     | "É,"
-  erase        | backspace
-  erase_word   | erase_word
-  go_back      | ctrl_left
-  toggle_lock  | lock
-  take_back    | undo
-  preview      | tab
-  preview_last | shift_tab
-  take_first   | "{tab}{enter}"
-  cancel       | escape
-  add_a_letter | "{edit_original}e{enter}"
-  open_picker  | pick
-  pick_first   | "{pick}{enter}"
-  pick_last    | "{pick}{page_down} "
-  strike_out   | strike
-  bring_back   | restore
-}
-
-type Strokes = List<Stroke> where it.size <= 12
-
 // This reads only the screen, as she would.
 test "the passages, the fading and the counts agree after any keys" (strokes: Strokes) {
   var player = Player.new("Dormitory")
@@ -380,23 +335,6 @@ test "the passages, the fading and the counts agree after any keys" (strokes: St
 }
 
 type Side = Int where 0 <= it <= 100
-
-// The cursor is on the screen, on a row that has the part of her passage that it's in. While a swap
-// is previewed, its word counts as where she's writing, and the cursor may be out of view.
-fn Player.expect_writing_in(self, frame: Frame) {
-  state = @screen.app
-  passage = if state.stage is :pasting { state.original.draft } else { state.shown_draft() }
-  swapped = state.chosen()?.swapped_word()
-  if swapped is some(word) {
-    expect previewed(frame).char_list().first_items(word.end - word.start) == passage.chars_in(word)
-    if frame.cursor is none { return }
-  }
-
-  wrapped = Layout.new(passage.chars(), frame.columns - 2, swapped)
-  span = wrapped.rows[wrapped.place_of(passage.cursor).1]
-  row = cursor_row(frame) else panic("there's no cursor in {frame.text()}")
-  expect letters_in(row.char_list()) == letters_in(passage.chars_in(span))
-}
 
 test "any events can be drawn at any size, and leave her writing and overdraft in view" (
   strokes: Strokes,
@@ -450,12 +388,6 @@ test "a rescue file's path is on one row, on any terminal that has a row for a n
   var player = Player.new(each("", "Dormitory"), (80, each(4..=24)))
   player.screen.app.notice = :rescued(path)
   expect player.press("").text().contains(path)
-}
-
-const short_list = "my room dirty dry rod moor riot dormitory"
-
-fn Player.offered(self, kind: Kind) -> List<Text> {
-  @screen.app.suggestions.filter(offer => offer.kind == kind).map(offer => offer.label)
 }
 
 test "a struck completion is no longer suggested, though she can type it" {
