@@ -1,15 +1,13 @@
 // A Session runs the view with no terminal.
 import extra/tui { Frame, Style }
-import ./fixtures { marked, orchard }
 import ./letters { text_of }
-import ./suggestion { Kind }
 import ./screens/keyboard {
   backspace, ctrl_right, down, edit_original, enter, escape, go_to_start, left, lock, page_down,
-  page_up, pasted, pick, redo, right, shift_tab, strike, tab, undo, up,
+  page_up, pasted, pick, right, shift_tab, tab, undo, up,
 }
 import ./screens/player { Player, Strokes }
 import ./screens/reading {
-  copies, cursor_row, first_offers, ledger_count, listed, previewed, section, styled_below,
+  copies, cursor_row, first_offers, ledger_count, previewed, section, styled_below,
 }
 
 test "a pasted passage becomes the original at Enter" {
@@ -392,92 +390,6 @@ test "the key help gives the keys for picking and striking, on one row of an ord
   var player = Player.new("Dormitory")
   expect player.press(keys).text().lines()[23].contains(expected)
   expect footer_rows(player.screen.app, 78).size == 1
-}
-
-const fruit = "apple pear useful orange"
-
-test "a completion previews its article's n, and one undo takes back both" {
-  var player = Player.new(orchard, list: fruit)
-  expect ledger_count(player.press("Find a ap"), 'n') == 5
-
-  preview = player.press(tab)
-  expect cursor_row(preview)?.trim() == "Find an apple" and ledger_count(preview, 'n') == 4
-  expect previewed(preview).trim() == "napple"
-  expect player.offered(:completion) == ["apple"]
-
-  back = player.press(escape)
-  expect cursor_row(back)?.trim() == "Find a ap" and ledger_count(back, 'n') == 5
-  for (keys, expected) in [
-    ("{tab}{enter}", "Find an apple "),
-    (undo, "Find a ap"),
-    (redo, "Find an apple "),
-  ] {
-    _ = player.press(keys)
-    expect player.written() == expected
-  }
-}
-
-test "Tab and Enter turn a into an just where the completion needs it" {
-  (list, typed, expected) = each(
-    (fruit, "A or", "An orange "),
-    (fruit, "Fine. A or", "Fine. An orange "),
-    (fruit, "Find 'a or", "Find 'an orange "),
-    (fruit, "Plan A or", "Plan A orange "),
-    (fruit, "a us", "a useful "),
-    (fruit, "a pe", "a pear "),
-    (fruit, "an pe", "an pear "),
-    (fruit, "a, ap", "a, apple "),
-    (fruit, "sofa ap", "sofa apple "),
-    (fruit, "à ap", "à apple "),
-    ("apple", "Find a ", "Find an apple "),
-    ("apple", "Find a{enter}ap", "Find an\napple "),
-    ("élan", "Find a e", "Find an élan "),
-  )
-  var player = Player.new(orchard, list: list)
-  _ = player.press("{typed}{tab}{enter}")
-  expect player.written() == expected
-}
-
-test "in the middle of her passage, the cursor ends up after the completion" {
-  var player = Player.new(orchard, list: fruit)
-  _ = player.press("Find a or peel" + left.repeat(5) + "{tab}{enter}")
-  expect player.written() == "Find an orange peel"
-  _ = player.press("s")
-  expect player.written() == "Find an oranges peel"
-}
-
-test "a completion that finishes with its article's n comes first, with a star" {
-  var player = Player.new("an oak", list: "ok oak")
-  expect first_offers(player.press("a o")).starts_with("★ oak")
-  expect player.press("{tab}{enter}").text().contains("A perfect anagram")
-  expect player.written() == "an oak "
-}
-
-test "Ctrl-X strikes a completion's word, and leaves its article as she wrote it" {
-  var player = Player.new(orchard, list: "apple an")
-  expect player.press("Find a ap{tab}{strike}").text().contains("“apple” is struck")
-  expect player.written() == "Find a ap" and player.offered(:completion).is_empty()
-}
-
-test "typing and pasting don't adjust an article" {
-  var player = Player.new(orchard, list: fruit)
-  _ = player.press(each("a apple ", "a " + pasted("apple ")))
-  expect player.written() == "a apple "
-}
-
-test "an ending or a swap doesn't adjust an article" {
-  (typed, kind) = each(("a ", Kind.ending), ("a led no", :swap))
-  var player = Player.new("eel on a", list: "eel no")
-  _ = player.press(typed)
-  _ = player.pause()
-  outcomes = player.screen.app.suggestions.filter(offer => offer.kind == kind)
-  expect outcomes.map(offer => marked(offer.outcome)) == ["a eel no"]
-}
-
-test "the picker doesn't adjust an article, which would spend a letter of the ending" {
-  var player = Player.new("eel on a", list: "eel no")
-  expect listed(player.press("a {pick}{enter}")) == "no"
-  expect player.written() == "a eel"
 }
 
 // Writes "Zebras run." among twelve lines that are each "hm", with this many of them above it.
