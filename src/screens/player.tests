@@ -82,3 +82,6 @@ pub table Stroke | keys: Str {
 }
 
 pub type Strokes = List<Stroke> where it.size <= 12
+
+// The widths at which a generated passage soon wraps.
+pub type Columns = Int where 20 <= it <= 40
