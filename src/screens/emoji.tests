@@ -2,7 +2,9 @@
 import extra/tui { Frame }
 import ../fixtures { marked }
 import ../letters { text_of }
-import ./keyboard { backspace, ctrl_right, down, enter, go_to_start, left, lock, pasted, right, up }
+import ./keyboard {
+  backspace, ctrl_right, delete, down, enter, go_to_start, home, left, lock, pasted, right, up,
+}
 import ./player { Columns, Player }
 import ./reading { copies, section }
 
@@ -70,6 +72,13 @@ test "an emoji isn't a word, so it can't be locked" {
   expect player.press("dirty ❤\u{fe0f}{lock}").text().contains("Put the cursor on a word")
   _ = player.press(backspace)
   expect player.written() == "dirty "
+}
+
+test "Delete takes just the first half of a flag, but a letter along with its mark" {
+  (text, expected) = each(("🇳🇴 ab", "🇴 ab"), ("e\u{332}b", "b"))
+  var player = Player.new("Dormitory", list: "room")
+  _ = player.press(pasted(text) + home + delete)
+  expect player.written() == expected
 }
 
 test "a row of emoji doesn't push letters off the screen" {

@@ -5,6 +5,7 @@ pub const tab = "\t"
 pub const shift_tab = "\x1b[Z"
 pub const escape = "\x1b"
 pub const backspace = "\x7f"
+pub const delete = "\x1b[3~"
 pub const f1 = "\x1bOP"
 
 pub const up = "\x1b[A"
@@ -18,9 +19,12 @@ pub const page_up = "\x1b[5~"
 pub const page_down = "\x1b[6~"
 
 pub const alt_b = "\x1bb"
+pub const alt_f = "\x1bf"
+pub const alt_backspace = "\x1b\x7f"
 
 pub const go_to_start = "\x01"    // Ctrl-A
 pub const interrupt = "\x03"      // Ctrl-C
+pub const go_to_end = "\x05"      // Ctrl-E
 pub const pick = "\x06"           // Ctrl-F
 pub const erase_letter = "\x08"   // Ctrl-H
 pub const new_line = "\n"         // Ctrl-J

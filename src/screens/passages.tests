@@ -2,7 +2,8 @@
 import extra/tui { Style }
 import ../theme
 import ./keyboard {
-  backspace, down, edit_original, enter, lock, page_down, page_up, pasted, tab, undo, up,
+  alt_b, alt_backspace, alt_f, backspace, down, edit_original, enter, go_to_end, go_to_start, lock,
+  new_line, page_down, page_up, pasted, tab, undo, up,
 }
 import ./player { Player }
 import ./reading { styled_below }
@@ -64,6 +65,13 @@ test "a locked word that's overdrawn shows both" {
   expect frame.cursor == (3, 3)
 }
 
+test "Ctrl-A, Ctrl-E, Ctrl-J and the Alt keys move and edit as they do in a shell" {
+  var player = Player.new("Dormitory", list: "room")
+  _ = player.press("one two{go_to_start}{alt_f}X{go_to_end}{alt_b}Y")
+  _ = player.press("{go_to_end}{new_line}six ten{alt_backspace}Z")
+  expect player.written() == "oneX Ytwo\nsix Z"
+}
+
 test "Up and Down move the cursor by rows" {
   var player = Player.new("Dormitory")
   _ = player.press("abc{enter}d{up}X{down}Y")
@@ -76,4 +84,12 @@ test "a long original scrolls, and a long draft follows the cursor" {
   frame = player.press(page_down.repeat(40) + "x{enter}".repeat(30) + "zed").text()
   expect frame.contains("last") and frame.contains("zed") and not frame.contains("first")
   expect player.press(page_up.repeat(40)).text().contains("first")
+}
+
+test "the original's heading says which rows are shown, and PgDn stops at the last ones" {
+  var player = Player.new(List.filled(30, "a").join("\n"), list: "room")
+  for (pages, rows) in [(0, "1–4"), (1, "5–8"), (8, "27–30")] {
+    frame = player.press(page_down.repeat(pages))
+    expect frame.text().contains("Original · rows {rows} of 30, PgUp and PgDn scroll")
+  }
 }

@@ -5,9 +5,9 @@ import ../letters { clean }
 import ../lexicon { Lexicon }
 import ../theme
 import ./keyboard {
-  alt_b, backspace, down, edit_original, enter, erase_letter, erase_word, escape, f1, home,
-  interrupt, lock, new_line, page_down, page_up, pasted, pick, quit, redo, right, shift_tab, strike,
-  tab, undo, up,
+  alt_b, alt_backspace, alt_f, backspace, down, edit_original, enter, erase_letter, erase_word,
+  escape, f1, home, interrupt, lock, new_line, page_down, page_up, pasted, pick, quit, redo, right,
+  shift_tab, strike, tab, undo, up,
 }
 import ./player { Player, Stroke, Strokes, short_list, word_list }
 import ./reading { cursor_row, listed, picker_lines, previewed, styled_below }
@@ -184,6 +184,13 @@ test "an Esc that's typed ahead in the picker doesn't swallow the next key" {
   var hasty = Player.new("Dormitory"), slow = Player.new("Dormitory")
   for keys in ["my", pick, escape] { _ = slow.press(keys) }
   expect hasty.press("my{pick}{escape}{next}").text() == slow.press(next).text()
+}
+
+test "Alt-Backspace and Alt-F close the picker, and keep their own meanings" {
+  (keys, expected) = each(("{pick}r{alt_backspace}X", "my X"), ("{home}{pick}{alt_f}X", "myX rod"))
+  var player = Player.new("Dormitory", list: "my rod riot")
+  _ = player.press("my rod{keys}")
+  expect player.written() == expected
 }
 
 test "Ctrl-Q and Ctrl-C quit from the picker, even right behind an Esc" {

@@ -14,3 +14,13 @@ test "an unpaired straight quote doesn't spoil the spacing at a later one" {
   _ = player.press(pasted(written) + pick + enter)
   expect player.written() == written + added
 }
+
+test "a word follows a slash, a dash or a bracket directly, and « only with a double quote" {
+  (written, added) = each(
+    (each("dirty/", "dirty—", "dirty [", "dirty. (", `dirty «"`), "room"),
+    (each("dirty «", "dirty «'"), " room"),
+  )
+  var player = Player.new("Dormitory", list: "room")
+  _ = player.press(written + pick + enter)
+  expect player.written() == written + added
+}

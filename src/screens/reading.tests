@@ -14,6 +14,9 @@ fn rows_below(frame: Frame, title: Str) -> List<List<Run>> {
 
 fn text_in(row: [Run]) -> Text { row.map(run => run.text).join("") }
 
+// This leaves out a heading's rule.
+fn words_in(row: [Run]) -> Text { text_in(row).replace("─", "").words().list().join(" ") }
+
 fn text_styled(row: [Run], style: Style) -> Text { text_in(row.filter(run => run.style == style)) }
 
 // Returns the rows from one heading up to the next.
@@ -56,15 +59,19 @@ pub fn ledger_count(frame: Frame, letter: Char) -> Int {
   rows[1].words().list()[at].to_int() else panic("it isn't a count")
 }
 
-// Returns the first row of the suggestions, with one space between its words.
-pub fn first_offers(frame: Frame) -> Text {
-  text_in(rows_below(frame, "Words")[0]).words().list().join(" ")
+// Returns the headings of the suggestions' columns, with one space between their words.
+pub fn offer_titles(frame: Frame) -> Text {
+  heading = find_heading(frame, "Words") else panic("there are no suggestions in {frame.text()}")
+  words_in(frame.runs()[heading])
 }
+
+// Returns the first row of the suggestions, with one space between its words.
+pub fn first_offers(frame: Frame) -> Text { words_in(rows_below(frame, "Words")[0]) }
 
 // Returns the picker's heading and then its rows, with one space between their words and no marks.
 pub fn picker_lines(frame: Frame) -> List<Text> {
   heading = find_heading(frame, "Picker") else return []
-  lines = frame.text().lines().map(line => line.replace("─", "").words().list().join(" "))
+  lines = frame.runs().map(row => words_in(row))
   rows = lines[heading + 1..].filter_map(line => {
     "{try (line.strip_prefix("· ") else line.strip_prefix("★ "))}"
   })

@@ -41,6 +41,15 @@ test "a strike isn't an undo step, and outlasts correcting the original" {
   expect player.press(restore).text().contains("no struck word to restore")
 }
 
+test "Ctrl-R restores a word from the original's screen, and stays on that screen" {
+  var player = Player.new("Dormitory", list: "room")
+  frame = player.press("dirty {tab}{strike}{edit_original}{restore}").text()
+  expect player.screen.app.stage == :pasting and not frame.contains("Your passage")
+  expect frame.contains("“room” is restored.")
+  _ = player.press("{enter}{tab}{enter}")
+  expect player.written() == "dirty room "
+}
+
 test "with no word to strike, Ctrl-X says what it's for and changes nothing" {
   var player = Player.new("Dormitory", list: short_list)
   _ = player.press("dirty " + each("", "{tab}{right}", shift_tab, edit_original))

@@ -3,7 +3,7 @@ import extra/term_ui as ui
 import ../theme
 import ./keyboard { backspace, enter, escape, right, tab, undo }
 import ./player { Player }
-import ./reading { first_offers, styled_below }
+import ./reading { first_offers, offer_titles, styled_below }
 
 test "only a suggestion that finishes has a star, and the others are marked by their effect" {
   (original, word, mark) = each(
@@ -54,6 +54,17 @@ test "Esc or more typing leaves a suggestion untaken" {
 test "Tab says so if there's nothing to suggest" {
   var player = Player.new("Dormitory" + "x".repeat(30))
   expect player.press("x{tab}").text().contains("There are no suggestions")
+}
+
+test "endings and swaps share a heading until the last 24 letters, and then have one each" {
+  sentence = "These are searched for in the last 24 letters."
+  var player = Player.new("a".repeat(25), list: "a")
+  early = player.press("")
+  expect offer_titles(early) == "Words Endings and swaps"
+    and first_offers(early).ends_with(sentence)
+
+  late = player.press("a")
+  expect offer_titles(late) == "Words Endings Swaps" and not late.text().contains(sentence)
 }
 
 test "endings appear when the typing pauses, and one finishes the anagram" {
