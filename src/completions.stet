@@ -3,11 +3,9 @@ import ./balance { Balance }
 import ./draft { Cell, Draft, Span, keeps_all_but }
 import ./letters { Letter, is_word_part, letter_of, letters_in }
 import ./lexicon { Lexicon, Word, covers, is_listed, mask_of, spelling }
-import ./suggestion {
-  Edit, Effect, Suggestion, begins_sentence, follows_apostrophe, is_sound, per_kind, propose,
-  without_quotes, written_in,
-}
+import ./suggestion { Edit, Effect, Suggestion, is_sound, per_kind, propose }
 import ./supply { Supply }
+import ./wording { begins_sentence, follows_apostrophe, without_quotes, written_in }
 
 // Between words, every word that fits is a completion. Inside a word or on a locked one, none is.
 pub fn completions(original: [Char], current: Draft, words: Lexicon) -> List<Suggestion> {

@@ -2,8 +2,9 @@
 import ./draft { Draft, Span }
 import ./lexicon { Lexicon, covers, mask_of }
 import ./phrases { Phrase, find_phrases }
-import ./suggestion { Edit, Suggestion, is_sound, per_kind, propose, written_in }
+import ./suggestion { Edit, Suggestion, is_sound, per_kind, propose }
 import ./supply { Supply }
+import ./wording { written_in }
 
 // The searches begin when this many letters are left.
 pub const near_end = 24

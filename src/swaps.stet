@@ -5,8 +5,9 @@ import ./endings { Results, closing_edit, is_near_end, phrase_text }
 import ./letters { Letter, letters_in, text_of }
 import ./lexicon { Lexicon, Mask, Word, covers, mask_of }
 import ./phrases { Phrase, find_phrases, max_pool }
-import ./suggestion { Edit, Suggestion, is_sound, per_kind, propose, swapped_in, without_quotes }
+import ./suggestion { Edit, Suggestion, is_sound, per_kind, propose }
 import ./supply { Supply }
+import ./wording { swapped_in, without_quotes }
 
 // These keep the whole search to a few tenths of a second, and stop one word from taking all of it.
 pub data Budget { total: Int = 60_000_000, per_word: Int = 1_000_000 }
