@@ -5,7 +5,7 @@ import ./letters { Letter, is_word_part, letter_of, letters_in }
 import ./lexicon { Lexicon, Word, covers, is_listed, mask_of, spelling }
 import ./suggestion { Edit, Effect, Suggestion, is_sound, per_kind, propose }
 import ./supply { Supply }
-import ./wording { begins_sentence, follows_apostrophe, without_quotes, written_in }
+import ./wording { as_completion, begins_sentence, follows_apostrophe, without_quotes }
 
 // Between words, every word that fits is a completion. Inside a word or on a locked one, none is.
 pub fn completions(original: [Char], current: Draft, words: Lexicon) -> List<Suggestion> {
@@ -32,28 +32,29 @@ pub fn completions(original: [Char], current: Draft, words: Lexicon) -> List<Sug
   article = article_before(current, span)
   usable_ns = if article is none { 0 } else { left.remaining('n') }
 
-  best_words(words, typed, follows_apostrophe(current, span), usable_ns, left, heap).map(found => {
-    var text = written_in(current, span, found.text)
-    if span.end == current.cells.size { text.push(' ') }
+  best_words(words, typed, follows_apostrophe(current, span.start), usable_ns, left, heap)
+    .map(found => {
+      var text = as_completion(current, span, found.text)
+      if span.end == current.cells.size { text.push(' ') }
 
-    var edits: List<Edit> = [Edit { span, text }], spent = found.letters
-    if article is some(at) and adds_n(found, usable_ns) {
-      edits = [
-        Edit { span: Span { start: at + 1, end: at + 1 }, text: ['n'] },
-        Edit { span: Span { start: span.start + 1, end: span.end + 1 }, text },
-      ]
-      spent.push('n')
-    }
+      var edits: List<Edit> = [Edit { span, text }], spent = found.letters
+      if article is some(at) and adds_n(found, usable_ns) {
+        edits = [
+          Edit { span: Span { start: at + 1, end: at + 1 }, text: ['n'] },
+          Edit { span: Span { start: span.start + 1, end: span.end + 1 }, text },
+        ]
+        spent.push('n')
+      }
 
-    effect = effect_of(spent, left, heap.without(Balance.of(spent)).strain() - strain_now)
-    offer = propose(original, current, :completion, found.text, edits, effect)
-    prove if article is some(at) and edits.size == 2 {
-      span == word and adds_n_after(offer.outcome, current, at, word)
-    }
+      effect = effect_of(spent, left, heap.without(Balance.of(spent)).strain() - strain_now)
+      offer = propose(original, current, :completion, found.text, edits, effect)
+      prove if article is some(at) and edits.size == 2 {
+        span == word and adds_n_after(offer.outcome, current, at, word)
+      }
 
-    prove keeps_all_but_article(offer.outcome, current, word)
-    offer
-  })
+      prove keeps_all_but_article(offer.outcome, current, word)
+      offer
+    })
 }
 
 // Returns whether `after` differs from `before` only in `word`, and by an n after the a before it.

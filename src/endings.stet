@@ -4,7 +4,7 @@ import ./lexicon { Lexicon, covers, mask_of }
 import ./phrases { Phrase, find_phrases }
 import ./suggestion { Edit, Suggestion, is_sound, per_kind, propose }
 import ./supply { Supply }
-import ./wording { written_in }
+import ./wording { as_new_words }
 
 // The searches begin when this many letters are left.
 pub const near_end = 24
@@ -71,5 +71,5 @@ pub fn phrase_text(phrase: Phrase, words: Lexicon) -> Text {
 
 pub fn closing_edit(current: Draft, text: Str) -> Edit {
   span = Span { start: current.cells.size, end: current.cells.size }
-  Edit { span, text: written_in(current, span, text) }
+  Edit { span, text: as_new_words(current, span.start, text) }
 }

@@ -7,7 +7,7 @@ import ./lexicon { Lexicon, Mask, Word, covers, mask_of }
 import ./phrases { Phrase, find_phrases, max_pool }
 import ./suggestion { Edit, Suggestion, is_sound, per_kind, propose }
 import ./supply { Supply }
-import ./wording { swapped_in, without_quotes }
+import ./wording { as_swap, without_quotes }
 
 // These keep the whole search to a few tenths of a second, and stop one word from taking all of it.
 pub data Budget { total: Int = 60_000_000, per_word: Int = 1_000_000 }
@@ -184,7 +184,7 @@ fn offer_of(plan: Plan, original: [Char], current: Draft, words: Lexicon) -> Sug
   claim result.kind is :swap and is_sound(result, original, current)
 
   old_word = current.chars_in(plan.span)
-  new_word = swapped_in(current, plan.span, words.words[plan.replacement].text)
+  new_word = as_swap(current, plan.span, words.words[plan.replacement].text)
   var label = "{text_of(old_word)} → {text_of(new_word)}", closing = List<Char>()
   if plan.gain is :finishes(phrase, _) and not phrase.is_empty() {
     text = phrase_text(phrase, words)
