@@ -79,9 +79,22 @@ fn needs_space_after(text: [Char]) -> Bool {
   // A single or a straight quote opens a quotation if it follows a space or something else that
   // opens, so what comes before a run of them decides.
   at = text.find_last_where(char => char != '"' and not is_apostrophe(char)) else return false
-  if text[at] is ' ' | '\n' | '(' | '[' | '“' | '‘' { return false }
+  match opening_after(text[at]) {
+    :always => false
+    :with_double_quote => not text[at..].has('"')
+    :not_at_all => true
+  }
+}
 
-  // A straight double quote also opens after the rarer kinds of space, bracket and quote.
-  opens = unicode.category(text[at]) is :space_separator | :open_punctuation | :initial_punctuation
-  not (opens and text[at..].has('"'))
+// When a character leaves the way open for a word, so that no space is needed.
+type Opening = always | with_double_quote | not_at_all
+
+// English puts a word straight after its own spaces, brackets and opening quotes. After a rarer one
+// such as «, a word still gets a space, but a straight double quote there does open a quotation.
+fn opening_after(char: Char) -> Opening {
+  match unicode.category(char) {
+    _ if char is ' ' | '\n' | '(' | '[' | '“' | '‘' => :always
+    :space_separator | :open_punctuation | :initial_punctuation => :with_double_quote
+    else => :not_at_all
+  }
 }
