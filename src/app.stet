@@ -2,10 +2,11 @@
 import ./completions { completions }
 import ./draft { Draft, has_same_locks }
 import ./editor { Command, Editor, Refusal, is_one_step_on, keeps_writing }
-import ./endings { endings, is_near_end }
+import ./endings { endings }
 import ./letters { Letter, letters_in, occurrences }
 import ./lexicon { Lexicon }
 import ./picker { Picker, max_effort }
+import ./searches { is_near_end }
 import ./strikes { WordList }
 import ./suggestion { Kind, Suggestion, adds_no_overdraft, is_anagram, is_sound }
 import ./supply { Supply }

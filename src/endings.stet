@@ -1,21 +1,13 @@
 // Closing phrases, which use up the remaining letters exactly.
-import ./draft { Draft, Span }
+import ./draft { Draft }
 import ./lexicon { Lexicon, covers, mask_of }
 import ./phrases { Phrase, find_phrases }
-import ./suggestion { Edit, Suggestion, is_sound, per_kind, propose }
+import ./searches { Results, closing_edit, is_near_end, phrase_text }
+import ./suggestion { is_sound, per_kind, propose }
 import ./supply { Supply }
-import ./wording { as_new_words }
-
-// The searches begin when this many letters are left.
-pub const near_end = 24
 
 // This keeps the search to about a tenth of a second.
 const max_effort = 10_000_000
-
-// If `is_cut_short`, the search stopped before it had tried everything.
-pub data Results { offers: List<Suggestion> = [], is_cut_short: Bool = false }
-
-pub fn is_near_end(left: Supply) -> Bool { left.spare().size <= near_end and not left.is_used_up() }
 
 // Each ending goes at the end of the draft, wherever the cursor is. No ending can mend an
 // overdraft.
@@ -63,13 +55,4 @@ fn varied(ranked: [Phrase], words: Lexicon) -> List<Phrase> {
   }
 
   (fresh + repeats).first_items(per_kind).sorted_by(phrase => phrase.size)
-}
-
-pub fn phrase_text(phrase: Phrase, words: Lexicon) -> Text {
-  phrase.map(position => words.words[position].text).join(" ")
-}
-
-pub fn closing_edit(current: Draft, text: Str) -> Edit {
-  span = Span { start: current.cells.size, end: current.cells.size }
-  Edit { span, text: as_new_words(current, span.start, text) }
 }

@@ -2,9 +2,9 @@
 import extra/term_ui as ui
 import extra/tui { Run, Style, display_width }
 import ./app { App }
-import ./endings { near_end }
 import ./letters { text_of }
 import ./picker { Picker }
+import ./searches { near_end }
 import ./suggestion { Effect, Kind }
 import ./theme
 

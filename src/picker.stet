@@ -1,9 +1,9 @@
 // The picker's rows, what she has typed to narrow them, and which one is chosen.
 import ./draft { Draft }
-import ./endings { closing_edit }
 import ./letters { Letter, is_mark, letters_in, occurrences }
 import ./lexicon { Lexicon, is_listed, spelling }
 import ./phrases { Phrase }
+import ./searches { closing_edit }
 import ./suggestion { Effect, Suggestion, is_sound, propose }
 import ./supply { Supply }
 import ./ways { Ways }

@@ -1,10 +1,10 @@
 // Single earlier words that could be swapped for another, to free the remaining letters up.
 import ./balance { Balance }
 import ./draft { Draft, Span }
-import ./endings { Results, closing_edit, is_near_end, phrase_text }
 import ./letters { Letter, letters_in, text_of }
 import ./lexicon { Lexicon, Mask, Word, covers, mask_of }
 import ./phrases { Phrase, find_phrases, max_pool }
+import ./searches { Results, closing_edit, is_near_end, phrase_text }
 import ./suggestion { Edit, Suggestion, is_sound, per_kind, propose }
 import ./supply { Supply }
 import ./wording { as_swap, without_quotes }

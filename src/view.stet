@@ -3,7 +3,6 @@ import extra/term_ui as ui
 import extra/tui
 import extra/tui { Run }
 import ./app { App, Notice }
-import ./endings { near_end }
 import ./gauges
 import ./heights { Heights, Needs }
 import ./keys
@@ -11,6 +10,7 @@ import ./letters { letters_in }
 import ./layout { Layout }
 import ./offers
 import ./passages
+import ./searches { near_end }
 import ./stopping { LastKeys }
 import ./theme
 

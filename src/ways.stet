@@ -3,10 +3,10 @@
 // For each word it finds any way to finish, and then shorter ones until there is none. Like the
 // search in phrases, it tries only the words that have a pool's rarest letter. But it asks about
 // thousands of pools that overlap, so it remembers each answer.
-import ./endings { near_end }
 import ./letters { Letter }
 import ./lexicon { Lexicon, covers, mask_of, spelling }
 import ./phrases { Phrase }
+import ./searches { near_end }
 import ./supply { Supply }
 
 // A step of effort is one test of whether a word fits. These take about as long as this many steps.
