@@ -131,7 +131,7 @@ fn best_words(
   var best = List<(Rank, Size)>()
   for position, word in words.words {
     if not covers(available, word.mask) { continue }
-    if word.letters.first_items(prefix_letters.size) != prefix_letters { continue }
+    if not word.letters.starts_with(prefix_letters) { continue }
 
     has_n = adds_n(word, usable_ns)
     rest = if has_n { heap.without(one_n) } else { heap }
@@ -152,9 +152,9 @@ fn best_words(
 
 // An apostrophe before the prefix may open a quotation, or be the word's own.
 fn extends(word: Word, prefix: [Char], has_apostrophe: Bool) -> Bool {
-  var whole = spelling(word.text.char_list())
+  var whole = word.spelling()
   if has_apostrophe and whole[0] == '\'' { _ = whole.remove(0) }
-  whole.size > prefix.size and whole[..prefix.size] == prefix
+  whole.size > prefix.size and whole.starts_with(prefix)
 }
 
 fn effect_of(spent: [Letter], left: Supply, added_strain: Int) -> Effect {

@@ -56,6 +56,8 @@ pub fn spelling(text: [Char]) -> List<Char> {
   text.filter_map(char => if is_apostrophe(char) { '\'' } else { letter_of(char) })
 }
 
+pub fn Word.spelling(self) -> List<Char> { spelling(@text.char_list()) }
+
 // A bit for each letter that's present, which rules most words out quickly. Letters outside a to z
 // share bits with those, so a word whose mask is covered still has to be counted.
 pub type Mask = u32

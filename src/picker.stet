@@ -100,7 +100,7 @@ pub fn Picker.erase(edit self) {
 
 // Returns whether there may be more matching words, or shorter ways, than the rows have.
 pub fn Picker.has_given_up(self) -> Bool {
-  not (@settled is some(prefix) and spelling(@typed).first_items(prefix.size) == prefix)
+  not (@settled is some(prefix) and spelling(@typed).starts_with(prefix))
 }
 
 // What an earlier search found is kept, so typing a listed word never loses it.
@@ -114,8 +114,8 @@ fn Picker.list_rows(edit self) {
 
   var ranked = List<(Bool, Size, Size, Phrase)>()
   for position, ending in @ways.endings {
-    spelled = spelling(@words.words[position].text.char_list())
-    if spelled.first_items(prefix.size) != prefix { continue }
+    spelled = @words.words[position].spelling()
+    if not spelled.starts_with(prefix) { continue }
     ranked.push((spelled != prefix, ending.size, position, ending))
   }
 

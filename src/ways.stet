@@ -4,7 +4,7 @@
 // search in phrases, it tries only the words that have a pool's rarest letter. But it asks about
 // thousands of pools that overlap, so it remembers each answer.
 import ./letters { Letter }
-import ./lexicon { Lexicon, covers, mask_of, spelling }
+import ./lexicon { Lexicon, covers, mask_of }
 import ./phrases { Phrase }
 import ./searches { near_end }
 import ./supply { Supply }
@@ -39,8 +39,8 @@ pub fn Ways.search(edit self, left: Supply, words: Lexicon, prefix: [Char], effo
   index = Index.new(left, words)
   var memory = Memory.new(index), open = List<Candidate>()
   for word in index.fitting {
-    spelled = spelling(words.words[word.position].text.char_list())
-    if spelled.first_items(prefix.size) != prefix { continue }
+    spelled = words.words[word.position].spelling()
+    if not spelled.starts_with(prefix) { continue }
     open.push(word)
 
     // This may be the very word that she's asking about, so it has a long turn before the others.
