@@ -30,7 +30,7 @@ pub type Notice =
 pub type Obstacle = overdrawn | finished | not_near_end
 
 // How far the slow searches have got, for the passages as they are now.
-pub type Search = not_due | due | done(endings_gave_up: Bool, swaps_gave_up: Bool)
+pub type SearchStatus = not_due | due | done(endings_gave_up: Bool, swaps_gave_up: Bool)
 
 pub type App {
   pub readonly stage: Stage = :pasting,
@@ -38,7 +38,7 @@ pub type App {
   pub readonly rewrite: Editor,
   words: WordList,
   pub readonly suggestions: List<Suggestion> = [],
-  pub readonly search: Search = :not_due,
+  pub readonly search: SearchStatus = :not_due,
   // How many times the suggestions have been started afresh.
   pub readonly revision: Int = 0,
   // The position of the suggestion that's being previewed.

@@ -55,8 +55,8 @@ pub fn find_phrases(
   alphabet.dedup()
   counts = count_in(alphabet, pool) else panic("the alphabet has each letter of the pool")
   var candidates = usable.filter_map(position => {
-    spent = words.words[position].letters
-    candidate = Candidate { position, size: spent.size, counts: try count_in(alphabet, spent) }
+    letters = words.words[position].letters
+    candidate = Candidate { position, size: letters.size, counts: try count_in(alphabet, letters) }
     if fits(candidate.counts, counts) { candidate } else { none }
   })
 
@@ -65,7 +65,7 @@ pub fn find_phrases(
 
   users = List.filled_by(alphabet.size, slot => candidates.count(word => word.counts[slot] > 0))
   slots_by_rarity = List.filled_by(alphabet.size, slot => slot).sorted_by(slot => users[slot])
-  var search = Search { slots_by_rarity }, spent = 0, is_cut_short = false
+  var search = Search { slots_by_rarity }, effort_spent = 0, is_cut_short = false
   for word in candidates {
     search.by_letters.get_or_insert(word.counts, []).push(word.position)
   }
@@ -75,26 +75,26 @@ pub fn find_phrases(
     if search.found.size >= wanted or not search.wants_more_words { break }
 
     // A round gets half of the effort that remains, so that longer phrases still get a turn.
-    share = (effort - spent) / 2
+    share = (effort - effort_spent) / 2
     search.effort_left = share
     search.wants_more_words = false
     search.extend(counts, pool.size, candidates, word_count)
-    spent += share - search.effort_left
+    effort_spent += share - search.effort_left
     if search.effort_left <= 0 { (is_cut_short, search.wants_more_words) = (true, true) }
   }
 
   Findings {
     phrases: search.found.sorted_by(phrase => (phrase.size, phrase.sum())),
     is_cut_short,
-    effort_spent: spent + candidates.size * effort_to_look_up,
+    effort_spent: effort_spent + candidates.size * effort_to_look_up,
   }
 }
 
 // Returns none if these letters can't all be in a pool that has this alphabet.
-fn count_in(alphabet: [Letter], spent: [Letter]) -> Counts? {
-  if spent.size > max_pool { return none }
+fn count_in(alphabet: [Letter], letters: [Letter]) -> Counts? {
+  if letters.size > max_pool { return none }
   var counts: Counts = [0; max_pool]
-  for letter in spent { counts[try alphabet.find(letter)] += 1 }
+  for letter in letters { counts[try alphabet.find(letter)] += 1 }
   counts
 }
 

@@ -116,8 +116,8 @@ fn Index.new(left: Supply, words: Lexicon) -> Index {
   index.pool = index.packed(spare)
   var seen = Set<Packed>()
   for position in positions {
-    spent = words.words[position].letters
-    word = Candidate { position, size: spent.size, letters: index.packed(spent) }
+    letters = words.words[position].letters
+    word = Candidate { position, size: letters.size, letters: index.packed(letters) }
     index.fitting.push(word)
     index.longest = max(index.longest, word.size)
     if not seen.has(word.letters) { index.fields[index.rarest(word.letters)].words.push(word) }
