@@ -1,7 +1,7 @@
 // A passage that's being written, with its cursor and its locked words.
 import unicode
 import ./glyphs { attached_in }
-import ./letters { is_mark, is_spacing_mark, is_word_part, letter_of }
+import ./letters { is_spacing_mark, is_word_part, is_zero_width, letter_of }
 
 // The first character of a locked word is marked apart from the rest, so that the locked cells by
 // themselves say where each locked word begins.
@@ -132,7 +132,7 @@ pub fn Draft.is_joined(self, word: Span) -> Bool {
 
   // A letter's marks don't come between it and what follows.
   beyond = @cells[..word.start - 1].last_where(
-    cell => not is_mark(cell.char) and not is_spacing_mark(cell.char)
+    cell => not is_zero_width(cell.char) and not is_spacing_mark(cell.char)
   )
   joins(@cells[word.start - 1].char, beyond?.char)
 }
@@ -165,17 +165,17 @@ pub fn Draft.destination(self, motion: Motion) -> Size {
   var at = @cursor
   match motion {
     :left => {
-      while at > 0 and is_mark(@cells[at - 1].char) { at -= 1 }
+      while at > 0 and is_zero_width(@cells[at - 1].char) { at -= 1 }
       if at > 0 { at -= 1 }
     }
     :right => {
       if at < @cells.size { at += 1 }
-      while at < @cells.size and is_mark(@cells[at].char) { at += 1 }
+      while at < @cells.size and is_zero_width(@cells[at].char) { at += 1 }
     }
     :word_left => {
       while at > 0 and not is_word_part(@cells[at - 1].char) { at -= 1 }
       at = @word_at(at).start
-      while at > 0 and at < @cells.size and is_mark(@cells[at].char) { at -= 1 }
+      while at > 0 and at < @cells.size and is_zero_width(@cells[at].char) { at -= 1 }
     }
     :word_right => {
       while at < @cells.size and not is_word_part(@cells[at].char) { at += 1 }

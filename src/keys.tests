@@ -1,5 +1,5 @@
 import extra/tui { Key, Mods }
-import ./letters { is_mark, text_of }
+import ./letters { is_zero_width, text_of }
 import ./lexicon { Lexicon }
 
 fn App.press(edit self, key: Key, mods: Mods = :plain) {
@@ -61,7 +61,7 @@ test "no arrow key leaves the cursor between a character and its mark" (
   texts = ["a", "e\u{332}", "❤\u{fe0f}", " ", "\n", "\u{332}"]
   chars = clean(pieces.first_items(20).map(piece => texts[piece]).join(""))
   positions = List.filled_by(chars.size + 1, at => at)
-  stops = positions.filter(at => at == 0 or not is_mark(chars.get(at) else ' '))
+  stops = positions.filter(at => at == 0 or not is_zero_width(chars.get(at) else ' '))
   arrows: List<Key> = [:left, :right, :up, :down]
   var app = App.new([], Lexicon.parse("a"))
   app.perform(:insert(chars))

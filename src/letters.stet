@@ -10,8 +10,8 @@ pub fn letter_of(char: Char) -> Letter? {
   claim if char is 'A'..='Z' { result is some(letter) and Int(letter) == Int(char) + 32 }
   claim if Int(char) < 128 and char is not 'a'..='z' | 'A'..='Z' { result is none }
 
-  // A mark is drawn in the style of the character before it, so it could never fade by itself.
-  claim if is_mark(char) { result is none }
+  // This is drawn in the style of the character before it, so it could never fade by itself.
+  claim if is_zero_width(char) { result is none }
 
   if Int(char) < 128 {
     return if char is 'a'..='z' | 'A'..='Z' { char.lower_ascii() } else { none }
@@ -20,7 +20,10 @@ pub fn letter_of(char: Char) -> Letter? {
   if not unicode.is_letter(char) { return none }
 
   // Unicode's letters include an apostrophe, and some parts of Hangul that can't be seen apart.
-  if is_apostrophe(char) or is_mark(char) or unicode.is_default_ignorable(char) { return none }
+  if is_apostrophe(char) or is_zero_width(char) or unicode.is_default_ignorable(char) {
+    return none
+  }
+
   unicode.fold_char(without_accents(char))
 }
 
@@ -39,15 +42,16 @@ pub spec fn occurrences(text: [Char], letter: Letter) -> Int {
 
 pub fn is_apostrophe(char: Char) -> Bool { char is '\'' | '’' | 'ʼ' }
 
-// Returns whether this is drawn on the character before it, as a separate accent is.
-pub fn is_mark(char: Char) -> Bool { Int(char) >= 128 and unicode.char_width(char) == 0 }
+// Returns whether this is drawn on the character before it, as a separate accent is. A spacing mark
+// isn't, since it has a column of its own.
+pub fn is_zero_width(char: Char) -> Bool { Int(char) >= 128 and unicode.char_width(char) == 0 }
 
 // A word is a run of these characters, so "don't" is one word and "well-read" is two.
 pub fn is_word_part(char: Char) -> Bool {
   claim if Int(char) < 128 { result == (char is 'a'..='z' | 'A'..='Z' | '\'') }
   claim if letter_of(char) is not none { result }
 
-  letter_of(char) is not none or is_apostrophe(char) or is_mark(char) or is_spacing_mark(char)
+  letter_of(char) is not none or is_apostrophe(char) or is_zero_width(char) or is_spacing_mark(char)
 }
 
 // This is written beside its letter, as many of the vowel signs of Indian scripts are.

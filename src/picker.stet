@@ -1,6 +1,6 @@
 // The picker's rows, what she has typed to narrow them, and which one is chosen.
 import ./draft { Draft }
-import ./letters { Letter, is_mark, letters_in, occurrences }
+import ./letters { Letter, is_zero_width, letters_in, occurrences }
 import ./lexicon { Lexicon, is_listed, spelling }
 import ./phrases { Phrase }
 import ./searches { closing_edit }
@@ -94,7 +94,7 @@ pub fn Picker.type_in(edit self, chars: [Char]) {
 // Erases the last letter or apostrophe, along with its marks.
 pub fn Picker.erase(edit self) {
   if @typed.is_empty() { return }
-  @typed.truncate(@typed.find_last_where(char => not is_mark(char)) else 0)
+  @typed.truncate(@typed.find_last_where(char => not is_zero_width(char)) else 0)
   @list_rows()
 }
 
