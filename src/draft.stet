@@ -1,6 +1,5 @@
 // A passage that's being written, with its cursor and its locked words.
 import unicode
-import ./glyphs { attached_in }
 import ./letters { is_spacing_mark, is_word_part, is_zero_width, letter_of }
 
 // The first character of a locked word is marked apart from the rest, so that the locked cells by
@@ -153,47 +152,4 @@ pub fn Draft.move_to(edit self, position: Size) {
   claim @cells == old @cells
 
   @cursor = position
-}
-
-pub type Motion = left | right | word_left | word_right | start | end
-
-// Returns where this motion would take the cursor. It never stops between a character and a mark
-// that's drawn on it.
-pub fn Draft.destination(self, motion: Motion) -> Size {
-  claim result <= @cells.size
-
-  var at = @cursor
-  match motion {
-    :left => {
-      while at > 0 and is_zero_width(@cells[at - 1].char) { at -= 1 }
-      if at > 0 { at -= 1 }
-    }
-    :right => {
-      if at < @cells.size { at += 1 }
-      while at < @cells.size and is_zero_width(@cells[at].char) { at += 1 }
-    }
-    :word_left => {
-      while at > 0 and not is_word_part(@cells[at - 1].char) { at -= 1 }
-      at = @word_at(at).start
-      while at > 0 and at < @cells.size and is_zero_width(@cells[at].char) { at -= 1 }
-    }
-    :word_right => {
-      while at < @cells.size and not is_word_part(@cells[at].char) { at += 1 }
-      at = @word_at(at).end
-    }
-    :start => at = 0
-    :end => at = @cells.size
-  }
-
-  at
-}
-
-// Returns the destination, or the far side of any emoji that it's inside. Erasing can take an emoji
-// apart, but the cursor couldn't be shown inside one.
-pub fn Draft.stopping_place(self, motion: Motion) -> Size {
-  is_attached = attached_in(@chars())
-  var at = @destination(motion)
-  step = if at < @cursor { -1 } else { 1 }
-  while 0 < at < @cells.size and is_attached[at] { at += step }
-  at
 }

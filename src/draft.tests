@@ -50,17 +50,6 @@ test "there's nothing to lock away from a word" {
   expect not draft.toggle_lock()
 }
 
-test "the cursor moves by characters and words, and stops at the ends" {
-  var draft = draft_of("one, tw\u{332}o")
-  expect draft.destination(:right) == 9 and draft.destination(:word_left) == 5
-  draft.move_to(8)
-  expect draft.destination(:left) == 6
-  draft.move_to(6)
-  expect draft.destination(:right) == 8
-  draft.move_to(0)
-  expect draft.destination(:left) == 0 and draft.destination(:word_right) == 3
-}
-
 type Position = Int where 0 <= it <= 16
 type Piece = Int where 0 <= it < 6
 

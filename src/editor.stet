@@ -1,6 +1,7 @@
 // What the editing keys do to a draft, with undo.
-import ./draft { Draft, Motion, Span, has_same_locks }
+import ./draft { Draft, Span, has_same_locks }
 import ./letters { is_word_part }
+import ./motions { Motion, cursor_after, erased_by }
 
 pub type Command =
   | insert(List<Char>)
@@ -70,16 +71,14 @@ pub fn Editor.perform(edit self, command: Command) -> Refusal? {
       @is_mid_word = text is [char] and is_word_part(char)
     }
     :erase(motion) => {
-      other = next.destination(motion)
-      span = Span { start: min(cursor, other), end: max(cursor, other) }
-      if not next.replace(span, []) { return :locked }
+      if not next.replace(erased_by(@draft, motion), []) { return :locked }
       @advance(next)
     }
     :toggle_lock => {
       if not next.toggle_lock() { return :no_word }
       @advance(next)
     }
-    :move(motion) => @draft.move_to(next.stopping_place(motion))
+    :move(motion) => @draft.move_to(cursor_after(next, motion))
     :move_to(position) => @draft.move_to(position)
     :undo => {
       earlier = @past.pop() else return :nothing_to_undo
