@@ -5,7 +5,7 @@ import ./editor { Command, Editor, Refusal, is_one_step_on, keeps_writing }
 import ./endings { endings }
 import ./letters { Letter, letters_in, occurrences }
 import ./lexicon { Lexicon }
-import ./picker { Picker, max_effort }
+import ./picker { Adjustment, Picker, max_effort }
 import ./searches { is_near_end }
 import ./strikes { WordList }
 import ./suggestion { Kind, Suggestion, adds_no_overdraft, is_anagram, is_sound }
@@ -266,7 +266,7 @@ pub fn App.open_picker(edit self) {
 fn App.open_picker_if_possible(edit self, typed: [Char] = [], row: Size = 0) {
   if @obstacle() is not none { return }
   var next = Picker.new(@supply(), @words.usable, @promised, typed, @picker_effort)
-  next.move_by(row)
+  next.adjust(:move_by(row))
   @show_picker(next)
 }
 
@@ -291,27 +291,11 @@ pub fn App.close_picker(edit self) {
   @suggest()
 }
 
-pub fn App.move_in_picker(edit self, step: Int) {
+pub fn App.adjust_picker(edit self, adjustment: Adjustment) {
   claim @rewrite == old @rewrite
 
   var next = @picker else return
-  next.move_by(step)
-  @show_picker(next)
-}
-
-pub fn App.type_in_picker(edit self, chars: [Char]) {
-  claim @rewrite == old @rewrite
-
-  var next = @picker else return
-  next.type_in(chars)
-  @show_picker(next)
-}
-
-pub fn App.erase_in_picker(edit self) {
-  claim @rewrite == old @rewrite
-
-  var next = @picker else return
-  next.erase()
+  next.adjust(adjustment)
   @show_picker(next)
 }
 

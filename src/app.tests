@@ -41,7 +41,7 @@ fn App.play(edit self, step: Step) {
     }
     :take_from_picker(row) => {
       @open_picker()
-      @move_in_picker(row % 15)
+      @adjust_picker(:move_by(row % 15))
       @take_pick()
     }
   }
@@ -152,8 +152,8 @@ fn App.run_errand(edit self, errand: Errand) {
   match errand {
     :stay => {}
     :type_a_word => {
-      @type_in_picker(['t'])
-      @erase_in_picker()
+      @adjust_picker(:type_in(['t']))
+      @adjust_picker(:erase)
     }
     :undo_and_redo => for command in [Command.undo, :redo] { @perform_in_picker(command) }
     :close_and_open => {
@@ -178,7 +178,7 @@ test "whichever rows she takes, the picker leads her to the end, however little 
   var app = App.new(original, Lexicon.parse(word_list), 1000 + 20 * Int(effort))
   app.perform(:insert(clean("no stone")))
   app.open_picker()
-  app.type_in_picker(clean(pieces[first]).first_items(1).filter(char => char is 'a'..='z'))
+  app.adjust_picker(:type_in(clean(pieces[first]).first_items(1).filter(char => char is 'a'..='z')))
   if app.rows().is_empty() { return }
 
   // From here on, the search finds nothing that takes more than a lookup.
@@ -190,7 +190,7 @@ test "whichever rows she takes, the picker leads her to the end, however little 
     }
 
     (step, errand) = turns[turn % turns.size]
-    app.move_in_picker(step % app.rows().size)
+    app.adjust_picker(:move_by(step % app.rows().size))
     taken = app.rows()[app.picker?.choice else 0]
     app.take_pick()
     if taken.rest.is_empty() { break }
@@ -231,7 +231,7 @@ test "a struck word is never on offer, and the rest is as if her list had never 
       :strike_row(row) => {
         app.close_picker()
         app.open_picker()
-        app.move_in_picker(row % 15)
+        app.adjust_picker(:move_by(row % 15))
         if app.picker?.chosen() is some(chosen) { struck.push(chosen.word) }
         app.strike()
       }

@@ -50,10 +50,11 @@ fn handle_picking(edit state: App, event: Event) -> Bool {
   match event {
     :key(:enter | :char(' '), :plain) => state.take_pick()
     :key(:escape, :plain) => state.close_picker()
-    :key(:down, :plain) => state.move_in_picker(1)
-    :key(:up, :plain) => state.move_in_picker(-1)
-    :key(:char(char), :plain) if is_word_part(char) => state.type_in_picker(clean("{char}"))
-    :key(:backspace, :plain) | :key(:char('h'), :ctrl) => state.erase_in_picker()
+    :key(:down, :plain) => state.adjust_picker(:move_by(1))
+    :key(:up, :plain) => state.adjust_picker(:move_by(-1))
+    :key(:char(char), :plain) if is_word_part(char) =>
+      state.adjust_picker(:type_in(clean("{char}")))
+    :key(:backspace, :plain) | :key(:char('h'), :ctrl) => state.adjust_picker(:erase)
     :key(:char('z'), :ctrl) => state.perform_in_picker(:undo)
     :key(:char('y'), :ctrl) => state.perform_in_picker(:redo)
     :key(:char('x'), :ctrl) => state.strike()

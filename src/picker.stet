@@ -81,18 +81,29 @@ fn positions_of(texts: [Text], words: Lexicon) -> Phrase? {
 
 pub fn Picker.chosen(self) -> read Row? { @rows.get(@choice) }
 
+// What she can do in the picker that changes neither her passage nor her list.
+pub type Adjustment = move_by(Int) | type_in(List<Char>) | erase
+
+pub fn Picker.adjust(edit self, adjustment: Adjustment) {
+  match adjustment {
+    :move_by(step) => @move_by(step)
+    :type_in(chars) => @type_in(chars)
+    :erase => @erase()
+  }
+}
+
 // Moves the choice by this many rows, and stops at the ends.
-pub fn Picker.move_by(edit self, step: Int) {
+fn Picker.move_by(edit self, step: Int) {
   @choice = (@choice + step).clamp(0, max(@rows.size - 1, 0))
 }
 
-pub fn Picker.type_in(edit self, chars: [Char]) {
+fn Picker.type_in(edit self, chars: [Char]) {
   @typed.extend(chars)
   @list_rows()
 }
 
 // Erases the last letter or apostrophe, along with its marks.
-pub fn Picker.erase(edit self) {
+fn Picker.erase(edit self) {
   if @typed.is_empty() { return }
   @typed.truncate(@typed.find_last_where(char => not is_zero_width(char)) else 0)
   @list_rows()

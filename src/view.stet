@@ -78,8 +78,8 @@ fn writing_screen(edit screen: Screen, columns: Size, rows: Size) {
   heights = Heights.of(rows, needs)
   has_headings = heights.headings > 0
   if screen.app.picker is not none {
-    if ui.is_pressed(:page_up) { screen.app.move_in_picker(-picker_page(heights)) }
-    if ui.is_pressed(:page_down) { screen.app.move_in_picker(picker_page(heights)) }
+    if ui.is_pressed(:page_up) { screen.app.adjust_picker(:move_by(-picker_page(heights))) }
+    if ui.is_pressed(:page_down) { screen.app.adjust_picker(:move_by(picker_page(heights))) }
   }
 
   original_section(edit screen, needs.original, heights.original, has_headings)
