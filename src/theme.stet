@@ -1,6 +1,7 @@
 // The styles that the screen's parts share. Each has a mark besides its color, for NO_COLOR.
 import extra/term_ui as ui
 import extra/tui { Run, Style, display_width }
+import ./suggestion { Effect }
 
 pub const plain = Style {}
 pub const muted = Style { dim: true }
@@ -13,6 +14,13 @@ pub const chosen = Style { reverse: true }
 pub const good = Style { color: :green, bold: true }
 pub const caution = Style { color: :yellow, bold: true }
 pub const danger = Style { color: :red, bold: true }
+
+pub table effect_mark(effect: Effect) -> (Str, Style) {
+  :finishes => ("★", good)
+  :eases    => ("▲", good)
+  :neutral  => ("·", muted)
+  :strains  => ("▽", muted)
+}
 
 // Draws a rule across the screen, with a title and then a remark in it.
 pub fn heading(title: Str, remark: Str = "") {

@@ -10,6 +10,7 @@ import ./letters { letters_in }
 import ./layout { Layout }
 import ./offers
 import ./passages
+import ./picker_panel
 import ./searches { near_end }
 import ./stopping { LastKeys }
 import ./theme
@@ -107,7 +108,7 @@ fn writing_screen(edit screen: Screen, columns: Size, rows: Size) {
     // The picker needs its heading more than the verdict, since it's never open on an overdraft.
     if has_headings { gauges.verdict(left, is_preview, columns) }
     if heights.verdict > 0 {
-      offers.show_picker(picker, heights.gauges + heights.offers, columns)
+      picker_panel.show(picker, heights.gauges + heights.offers, columns)
     }
   } else {
     if heights.gauges > 0 { gauges.balance_gauges(left, columns) }
