@@ -7,7 +7,8 @@ const heading_rows = 4
 // How many rows these parts would need to be shown whole.
 pub data Needs { original: Size, ledger: Size, footer: Size }
 
-// `verdict` is the row that gives the overdraft, and `footer` has the keys or a notice.
+// `verdict` is the row that gives the overdraft, and `footer` has the keys or a notice. An open
+// picker takes over some of these rows, as `with_picker` says.
 pub data Heights {
   original: Size,
   passage: Size,
@@ -60,6 +61,15 @@ pub fn Heights.of(rows: Size, needs: Needs) -> Heights {
   offers += grant(edit spare, min((spare + 1) / 3, per_kind - 1))
   original += grant(edit spare, min(spare / 2, needs.original - 1))
   Heights { original, passage: passage + spare, ledger, gauges, verdict, offers, footer, headings }
+}
+
+// The rows between the ledger and the footer, while the picker is open.
+pub data PickerHeights { verdict: Size, heading: Size, list: Size }
+
+// The picker lists its words in the rows of the gauges and the suggestions. It's never open on an
+// overdraft, so its heading comes before the verdict, which only gets the suggestions' heading row.
+pub fn Heights.with_picker(self) -> PickerHeights {
+  PickerHeights { verdict: Int(@headings > 0), heading: @verdict, list: @gauges + @offers }
 }
 
 // Takes all the rows that are wanted, or none if there aren't that many.

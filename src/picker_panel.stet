@@ -1,13 +1,15 @@
 // Draws the picker.
 import extra/term_ui as ui
 import extra/tui { Run, display_width }
+import ./heights { PickerHeights }
 import ./letters { text_of }
 import ./picker { Picker }
 import ./theme
 
-// `height` doesn't count the heading. The rows are shown a page at a time.
-pub fn show(picker: Picker, height: Size, columns: Size) {
-  heading(picker, columns)
+// The rows are shown a page at a time.
+pub fn show(picker: Picker, heights: PickerHeights, columns: Size) {
+  if heights.heading > 0 { heading(picker, columns) }
+  height = heights.list
   if height == 0 { return }
 
   ui.column(height: :fixed(height), () => {

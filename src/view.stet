@@ -105,11 +105,9 @@ fn writing_screen(edit screen: Screen, columns: Size, rows: Size) {
 
   if heights.ledger > 0 { gauges.ledger(left, columns) }
   if state.picker is some(picker) {
-    // The picker needs its heading more than the verdict, since it's never open on an overdraft.
-    if has_headings { gauges.verdict(left, is_preview, columns) }
-    if heights.verdict > 0 {
-      picker_panel.show(picker, heights.gauges + heights.offers, columns)
-    }
+    picker_heights = heights.with_picker()
+    if picker_heights.verdict > 0 { gauges.verdict(left, is_preview, columns) }
+    picker_panel.show(picker, picker_heights, columns)
   } else {
     if heights.gauges > 0 { gauges.balance_gauges(left, columns) }
     if heights.verdict > 0 { gauges.verdict(left, is_preview, columns) }
@@ -120,7 +118,7 @@ fn writing_screen(edit screen: Screen, columns: Size, rows: Size) {
 }
 
 // If there's no room for the picker's rows, she still sees the chosen word in her passage.
-fn picker_page(heights: Heights) -> Size { max(heights.gauges + heights.offers, 1) }
+fn picker_page(heights: Heights) -> Size { max(heights.with_picker().list, 1) }
 
 fn original_section(edit screen: Screen, row_count: Size, height: Size, has_heading: Bool) {
   last_start = row_count - height
