@@ -9,16 +9,21 @@ import ./letters { clean, is_word_part }
 const sample_passage = "It is a truth universally acknowledged, that a single man in possession of "
   + "a good fortune, must be in want of a wife."
 
+// In the picker, a Ctrl-C that's right behind an Esc counts too, though it's read with Alt.
+pub fn is_ctrl_c_pressed(state: App) -> Bool {
+  ui.is_pressed(:char('c'), mods: :ctrl)
+    or (state.picker is not none and ui.is_pressed(:char('c'), mods: :ctrl_alt))
+}
+
 // Returns false if the event means nothing here. `columns` is the width that passages wrap at.
-pub fn handle(edit state: App, event: Event, columns: Size) -> Bool {
+// `page` measures a page of the picker, which may change once this key has cleared a notice.
+pub fn handle(edit state: App, event: Event, columns: Size, page: fn(App) -> Size) -> Bool {
   if event is not :key(..) | :paste(_) { return false }
   state.notice = none
   if state.picker is not none {
-    // The view handles these, since it knows how long a page is.
-    if event is :key(:page_up | :page_down, :plain) { return false }
-    if handle_picking(edit state, event) { return true }
+    if handle_picking(edit state, event, page) { return true }
     state.close_picker()
-    if key_after_escape(event) is some(next) { return handle(edit state, next, columns) }
+    if key_after_escape(event) is some(next) { return handle(edit state, next, columns, page) }
   }
 
   if state.chosen() is not none and handle_choice(edit state, event) { return true }
@@ -46,12 +51,14 @@ pub fn handle(edit state: App, event: Event, columns: Size) -> Bool {
 }
 
 // Returns false for an event that isn't one of the picker's.
-fn handle_picking(edit state: App, event: Event) -> Bool {
+fn handle_picking(edit state: App, event: Event, page: fn(App) -> Size) -> Bool {
   match event {
     :key(:enter | :char(' '), :plain) => state.take_pick()
     :key(:escape, :plain) => state.close_picker()
     :key(:down, :plain) => state.adjust_picker(:move_by(1))
     :key(:up, :plain) => state.adjust_picker(:move_by(-1))
+    :key(:page_down, :plain) => state.adjust_picker(:move_by(page(state)))
+    :key(:page_up, :plain) => state.adjust_picker(:move_by(-page(state)))
     :key(:char(char), :plain) if is_word_part(char) =>
       state.adjust_picker(:type_in(clean("{char}")))
     :key(:backspace, :plain) | :key(:char('h'), :ctrl) => state.adjust_picker(:erase)

@@ -3,7 +3,7 @@ import ./letters { is_zero_width, text_of }
 import ./lexicon { Lexicon }
 
 fn App.press(edit self, key: Key, mods: Mods = :plain) {
-  expect handle(edit self, :key(key, mods), 80)
+  expect handle(edit self, :key(key, mods), 80, _ => 1)
 }
 
 fn app_with(written: Str) -> App {
@@ -69,7 +69,7 @@ test "no arrow key leaves the cursor between a character and its mark" (
     for key in arrows {
       for mods in [Mods.plain, :ctrl] {
         app.perform(:move_to(from))
-        _ = handle(edit app, :key(key, mods), columns)
+        _ = handle(edit app, :key(key, mods), columns, _ => 1)
         expect stops.has(app.focused_draft().cursor)
       }
     }

@@ -26,15 +26,20 @@ pub data Screen {
 // This runs again after every key or timer, so change the state only inside a handler.
 pub fn show(edit screen: Screen) {
   // If Ctrl-C were left to ui.run, it would look the same as a terminal that has gone.
-  // An Esc that's typed ahead in the picker is read as Alt.
-  if ui.is_pressed(:char('c'), mods: :ctrl)
-      or (screen.app.picker is not none and ui.is_pressed(:char('c'), mods: :ctrl_alt)) {
+  if keys.is_ctrl_c_pressed(screen.app) {
     screen.has_pressed_ctrl_c = true
     ui.quit()
   }
 
   ui.row(height: :fill, padding: (1, 0), () => ui.with_size((columns, rows) => {
-    ui.on_event(event => keys.handle(edit screen.app, event, columns))
+    ui.on_event(
+      event => keys.handle(
+        edit screen.app,
+        event,
+        columns,
+        state => picker_page(state, columns, rows),
+      )
+    )
     search_at_pause(edit screen.app)
     match screen.app.stage {
       :pasting => pasting_screen(screen.app, columns, rows)
@@ -78,11 +83,6 @@ fn writing_screen(edit screen: Screen, columns: Size, rows: Size) {
 
   heights = Heights.of(rows, needs)
   has_headings = heights.headings > 0
-  if screen.app.picker is not none {
-    if ui.is_pressed(:page_up) { screen.app.adjust_picker(:move_by(-picker_page(heights))) }
-    if ui.is_pressed(:page_down) { screen.app.adjust_picker(:move_by(picker_page(heights))) }
-  }
-
   original_section(edit screen, needs.original, heights.original, has_headings)
 
   state = screen.app
@@ -117,8 +117,18 @@ fn writing_screen(edit screen: Screen, columns: Size, rows: Size) {
   theme.show_rows(footer.first_items(heights.footer))
 }
 
-// If there's no room for the picker's rows, she still sees the chosen word in her passage.
-fn picker_page(heights: Heights) -> Size { max(heights.with_picker().list, 1) }
+// Returns how far PgUp and PgDn move in the picker. If there's no room for its rows, that's one,
+// and she still sees the chosen word in her passage.
+fn picker_page(state: App, columns: Size, rows: Size) -> Size {
+  // A longer original only takes rows from her passage, so this saves wrapping it.
+  needs = Needs {
+    original: 1,
+    ledger: gauges.ledger_height(state.shown_supply(), columns),
+    footer: footer_rows(state, columns).size,
+  }
+
+  max(Heights.of(rows, needs).with_picker().list, 1)
+}
 
 fn original_section(edit screen: Screen, row_count: Size, height: Size, has_heading: Bool) {
   last_start = row_count - height

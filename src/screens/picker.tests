@@ -6,8 +6,8 @@ import ../lexicon { Lexicon }
 import ../theme
 import ./keyboard {
   alt_b, alt_backspace, alt_f, backspace, down, edit_original, enter, erase_letter, erase_word,
-  escape, f1, home, interrupt, lock, new_line, page_down, page_up, pasted, pick, quit, redo, right,
-  shift_tab, strike, tab, undo, up,
+  escape, f1, home, interrupt, lock, new_line, page_down, page_up, pasted, pick, quit, redo,
+  restore, right, shift_tab, strike, tab, undo, up,
 }
 import ./player { Player, Stroke, Strokes, short_list, word_list }
 import ./reading { cursor_row, listed, picker_lines, previewed, styled_below }
@@ -92,6 +92,14 @@ test "the picker pages through all its rows at any height, and leaves the origin
     expect cursor_row(frame)?.trim().lower_ascii() == word and player.screen.first_row == 0
     if rows >= 5 { expect ui.highlighted_text(frame).trim() == word }
   }
+}
+
+test "PgDn moves by the rows that the picker shows, whatever the original and the last notice" {
+  original = "a".repeat(20) + each("", "\n.".repeat(30))
+  var player = Player.new(original, (each(20, 80), each(5..=26)), runs_of_a(20))
+  shown = picker_lines(player.press(pick)).size - 1
+  _ = player.press(each("", restore) + page_down)
+  expect player.screen.app.picker?.choice == shown
 }
 
 test "any other key or paste closes the picker, and then acts as usual" {
