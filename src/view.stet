@@ -32,20 +32,19 @@ pub fn show(edit screen: Screen) {
   }
 
   ui.row(height: :fill, padding: (1, 0), () => ui.with_size((columns, rows) => {
-    ui.on_event(
-      event => keys.handle(
-        edit screen.app,
-        event,
-        columns,
-        state => picker_page(state, columns, rows),
-      )
-    )
+    handle_keys(edit screen.app, columns, rows)
     search_at_pause(edit screen.app)
     match screen.app.stage {
       :pasting => pasting_screen(screen.app, columns, rows)
       :writing => writing_screen(edit screen, columns, rows)
     }
   }))
+}
+
+fn handle_keys(edit state: App, columns: Size, rows: Size) {
+  ui.on_event(event => {
+    keys.handle(edit state, event, columns, current => picker_page(current, columns, rows))
+  })
 }
 
 const pause = 200ms
@@ -120,10 +119,13 @@ fn writing_screen(edit screen: Screen, columns: Size, rows: Size) {
 // Returns how far PgUp and PgDn move in the picker. If there's no room for its rows, that's one,
 // and she still sees the chosen word in her passage.
 fn picker_page(state: App, columns: Size, rows: Size) -> Size {
-  // A longer original only takes rows from her passage, so this saves wrapping it.
+  picker = state.picker else panic("only the picker has pages")
+
+  // Neither passage has to be read for this. A longer original only takes rows from her passage,
+  // and the picker's letters need as many rows of the ledger as its preview's do.
   needs = Needs {
     original: 1,
-    ledger: gauges.ledger_height(state.shown_supply(), columns),
+    ledger: gauges.ledger_height(picker.left, columns),
     footer: footer_rows(state, columns).size,
   }
 
